@@ -85,10 +85,27 @@ pub fn Track.apply(self, span: Span) -> Span {
   }
 }
 
+pub fn Track.inverse(self) -> Track {
+  if @is_reversed { self } else { Track { offset: -@offset } }
+}
+
 // Where a piece of paper has gone.
 pub data Pose { x: Track = Track {}, y: Track = Track {} }
 
 pub fn Pose.apply(self, rect: Rect) -> Rect { Rect { x: @x.apply(rect.x), y: @y.apply(rect.y) } }
+
+pub fn Pose.inverse(self) -> Pose { Pose { x: @x.inverse(), y: @y.inverse() } }
+
+pub fn Pose.along(self, axis: Axis) -> Track {
+  if axis is :x { @x } else { @y }
+}
+
+// The pose after swinging right over, on a hinge that crosses `axis` at `hinge`.
+pub fn Pose.swung(self, axis: Axis, hinge: Int) -> Pose {
+  before = @along(axis)
+  after = Track { offset: 2 * hinge - before.offset, is_reversed: not before.is_reversed }
+  if axis is :x { Pose { x: after, y: @y } } else { Pose { x: @x, y: after } }
+}
 
 // A point stands for the smallest square, whose top left corner it is.
 pub fn Pose.apply_to_point(self, point: Point) -> Point {

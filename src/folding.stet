@@ -55,7 +55,7 @@ pub fn Packet.folded(self, fold: Fold) -> Packet {
 }
 
 // Returns where the fold's line now lies on the table.
-fn Packet.hinge(self, fold: Fold) -> Int {
+pub fn Packet.hinge(self, fold: Fold) -> Int {
   leaf = @leaves.first_where(each => each.area.along(fold.axis).has(fold.at)) else fail TooClose {}
   hinge = leaf.pose.along(fold.axis).apply(Span { start: fold.at, end: fold.at }).start
   if not leaf.bends_at(fold.axis, hinge) { fail TooClose {} }
@@ -66,7 +66,7 @@ fn Packet.hinge(self, fold: Fold) -> Int {
   hinge
 }
 
-fn Leaf.bends_at(self, axis: Axis, hinge: Int) -> Bool {
+pub fn Leaf.bends_at(self, axis: Axis, hinge: Int) -> Bool {
   span = @on_table().along(axis)
   span.start + reach < hinge < span.end - reach
 }
@@ -84,7 +84,7 @@ fn Leaf.creased(self, axis: Axis, hinge: Int) -> List<Leaf> {
 }
 
 // A leaf that doesn't bend goes with the part that most of it lies in.
-fn Leaf.flap(self, axis: Axis, hinge: Int) -> Flap {
+pub fn Leaf.flap(self, axis: Axis, hinge: Int) -> Flap {
   span = @on_table().along(axis)
   if hinge - span.start > span.end - hinge { :first } else { :last }
 }

@@ -24,6 +24,9 @@ pub fn Leaf.side_up(self) -> Side {
   if @pose.x.is_reversed == @pose.y.is_reversed { :front } else { :back }
 }
 
+// Whether what's printed upright on either side of the sheet now stands on its head.
+pub fn Leaf.is_upside_down(self) -> Bool { @pose.y.is_reversed }
+
 // The leaves are in order from the table upward. Together they're the whole sheet.
 pub type Packet { pub readonly leaves: List<Leaf> }
 

@@ -74,6 +74,28 @@ pub fn Rect.common(self, other: Rect) -> Rect {
 
 pub fn Rect.overlaps(self, other: Rect) -> Bool { @x.overlaps(other.x) and @y.overlaps(other.y) }
 
+// The smallest rectangle that contains both.
+pub fn Rect.around(self, other: Rect) -> Rect {
+  Rect {
+    x: Span { start: min(@x.start, other.x.start), end: max(@x.end, other.x.end) },
+    y: Span { start: min(@y.start, other.y.start), end: max(@y.end, other.y.end) },
+  }
+}
+
+// Returns what's left when `hole` is cut out, as rectangles that don't overlap.
+pub fn Rect.without(self, hole: Rect) -> List<Rect> {
+  if not @overlaps(hole) { return [self] }
+
+  cut = @common(hole)
+  pieces: List<Rect> = [
+    Rect { x: Span { start: @x.start, end: cut.x.start }, y: @y },
+    Rect { x: Span { start: cut.x.end, end: @x.end }, y: @y },
+    Rect { x: cut.x, y: Span { start: @y.start, end: cut.y.start } },
+    Rect { x: cut.x, y: Span { start: cut.y.end, end: @y.end } },
+  ]
+  pieces.filter(piece => not piece.is_empty())
+}
+
 // Where one axis of a piece of paper has gone: slid along, and perhaps laid end for end.
 pub data Track { offset: Int = 0, is_reversed: Bool = false }
 

@@ -1,0 +1,39 @@
+import ./scene { View }
+
+fn text_item(text: Str, width: Int, height: Int) -> Item {
+  Item { kind: :text, text, side: :front, area: Rect.at(0, 0, width, height), view: View {} }
+}
+
+fn lines_of(item: Item) -> List<Text> { typeset(item).lines.map(line => copy line.text) }
+
+test "text breaks at spaces and keeps its own line breaks" {
+  item = text_item("Gentle care for all the family\n\nCall us", 320, 400)
+  expect lines_of(item) == ["Gentle care for", "all the family", "", "Call us"]
+  expect typeset(item).is_complete
+}
+
+test "a word that's longer than a line is split" {
+  expect lines_of(text_item("a 0123456789", 130, 400)) == ["a", "01234", "56789"]
+}
+
+test "lines that don't fit are left out, and the height that they need is known" {
+  item = text_item("one\ntwo\nthree", 500, 120)
+  expect lines_of(item) == ["one", "two"] and not typeset(item).is_complete
+  expect typeset(text_item(item.text, 500, typeset(item).full_height)).is_complete
+}
+
+test "an item that's narrower than a letter prints nothing" {
+  expect lines_of(text_item("W", 30, 400)) == []
+    and not typeset(text_item("W", 30, 400)).is_complete
+  expect typeset(text_item("", 1, 1)).is_complete
+}
+
+test "centered text has equal margins" {
+  box = typeset(Item { ..text_item("00", 500, 100), is_centered: true }).lines[0].box
+  expect box.x.start == 228 and box.x.end == 272
+}
+
+test "no word is lost or changed" (text: Text, width: u8, lettering: Lettering) {
+  unbroken = wrapped(text, lettering, Int(width) * 4).join("")
+  expect unbroken.words().list().join("") == text.words().list().join("")
+}

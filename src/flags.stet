@@ -1,0 +1,167 @@
+// Finds what would spoil the printed leaflet.
+import ./font
+import ./geometry { Point, Rect }
+import ./items { Item }
+import ./layout { Layout }
+import ./scene { View }
+import ./typeset { typeset }
+
+// The worst come first.
+pub table Problem | message: Str {
+  behind_coupon   | "is essential, but on the back of a coupon"
+  on_coupon       | "is essential, but tears off with a coupon"
+  not_outside     | "isn't on the outside when the leaflet is closed"
+  cut_off         | "runs into the strip that's trimmed off"
+  hidden          | "no longer shows in full in the view where it was placed"
+  inverted        | "is upside down when the reader first meets it"
+  too_long        | "has more text than fits"
+  unprintable     | "has a character that the print's font lacks"
+  collides        | "prints over another item"
+  not_at_edge     | "can't be torn off, since it doesn't reach an edge"
+}
+
+// `item` is a position in the design's items.
+pub data Flag { item: Size, problem: Problem }
+
+// Tearing off some coupon takes this place on the sheet with it.
+spec fn is_torn_off(items: [Item], place: Point) -> Bool {
+  any coupon in items { coupon.kind is :coupon and covers(coupon.area, place) }
+}
+
+spec fn covers(area: Rect, place: Point) -> Bool {
+  area.x.start <= place.x < area.x.end and area.y.start <= place.y < area.y.end
+}
+
+pub fn flags_for(items: [Item], layout: Layout) -> List<Flag> {
+  // An essential item is flagged if any of it is on the back of a coupon.
+  claim every position, item in items {
+    every coupon in items {
+      every place: Point {
+        if item.is_essential
+            and coupon.kind is :coupon
+            and coupon.side != item.side
+            and covers(coupon.area, place)
+            and covers(item.area, place) {
+          result.has(Flag { item: position, problem: :behind_coupon })
+        }
+      }
+    }
+  }
+
+  // Nothing else gets that flag.
+  claim every flag in result {
+    if flag.problem is :behind_coupon {
+      flag.item < items.size and items[flag.item].is_essential and any coupon in items {
+        coupon.kind is :coupon
+          and coupon.side != items[flag.item].side
+          and coupon.area.overlaps(items[flag.item].area)
+      }
+    }
+  }
+
+  // Whichever side it's on, no essential text or address leaves with a coupon and no warning.
+  claim every position, item in items {
+    every place: Point {
+      if item.is_essential
+          and item.kind is not :coupon
+          and covers(item.area, place)
+          and is_torn_off(items, place) {
+        result.has(Flag { item: position, problem: :behind_coupon })
+          or result.has(Flag { item: position, problem: :on_coupon })
+      }
+    }
+  }
+
+  inked = items.map(item => inked_area(item, layout))
+  var flags = List<Flag>()
+  for position, item in items {
+    if is_behind_coupon(item, items) {
+      flags.push(Flag { item: position, problem: :behind_coupon })
+    }
+
+    if is_on_coupon(item, items) { flags.push(Flag { item: position, problem: :on_coupon }) }
+    if collides(position, items, inked) { flags.push(Flag { item: position, problem: :collides }) }
+    for problem in own_problems(item, layout) { flags.push(Flag { item: position, problem }) }
+  }
+
+  flags.sorted_by(flag => Int(flag.problem))
+}
+
+fn is_behind_coupon(item: Item, items: [Item]) -> Bool {
+  item.is_essential
+    and items.any(
+      other => other.kind is :coupon and other.side != item.side and other.area.overlaps(item.area)
+    )
+}
+
+fn is_on_coupon(item: Item, items: [Item]) -> Bool {
+  item.is_essential
+    and item.kind is not :coupon
+    and items.any(
+      other => other.kind is :coupon and other.side == item.side and other.area.overlaps(item.area)
+    )
+}
+
+// Only the upper of two items is flagged.
+fn collides(position: Size, items: [Item], inked: [Rect]) -> Bool {
+  for under in 0..position {
+    if items[under].side == items[position].side and inked[under].overlaps(inked[position]) {
+      return true
+    }
+  }
+
+  false
+}
+
+// Returns the part of the page that the item's text takes up. An address area has to stay clear
+// even if it's empty, since a label may go there.
+fn inked_area(item: Item, layout: Layout) -> Rect {
+  if item.kind is :address {
+    return layout.panels.sheet.to_page(item.side).apply(item.area)
+  }
+
+  lines = typeset(item).lines
+  var inked = lines.first()?.box else return Rect.at(0, 0, 0, 0)
+  for line in lines { inked = inked.around(line.box) }
+  item.to_page(layout).apply(inked)
+}
+
+// Returns the problems that an item would have even if it were the only one.
+fn own_problems(item: Item, layout: Layout) -> List<Problem> {
+  claim not result.has(:behind_coupon)
+
+  var problems = List<Problem>()
+  kept = item.text_area().common(layout.paper)
+  if item.kind is :address and not is_outside(item, kept, layout) { problems.push(:not_outside) }
+  if kept.surface() < item.text_area().surface() { problems.push(:cut_off) }
+
+  if not layout.scene(item.view).shows_all_of(item.side, kept) {
+    problems.push(:hidden)
+  } else if item.prints_upside_down(layout) != layout.is_first_seen_inverted(item.side, item.area) {
+    problems.push(:inverted)
+  }
+
+  if not typeset(item).is_complete { problems.push(:too_long) }
+  if item.text.char_list().any(char => char != '\n' and font.code_for(char) is none) {
+    problems.push(:unprintable)
+  }
+
+  if item.kind is :coupon and not reaches_edge(item.area, layout.paper) {
+    problems.push(:not_at_edge)
+  }
+
+  problems
+}
+
+fn is_outside(item: Item, area: Rect, layout: Layout) -> Bool {
+  [false, true].any(is_turned => {
+    layout.scene(View { stage: layout.closed_stage(), is_turned }).shows_all_of(item.side, area)
+  })
+}
+
+fn reaches_edge(area: Rect, paper: Rect) -> Bool {
+  area.x.start <= paper.x.start
+    or area.x.end >= paper.x.end
+    or area.y.start <= paper.y.start
+    or area.y.end >= paper.y.end
+}

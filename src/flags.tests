@@ -1,0 +1,88 @@
+import ./folding { Fold }
+import ./samples { horizontal, letter_fold, vertical }
+import ./sheet { Sheet }
+
+const flat_back = View { stage: 0, is_turned: true }
+
+// The foot of the right panel, inside.
+const coupon = Item {
+  kind: :coupon,
+  side: :front,
+  area: Rect.at(1980, 1500, 990, 600),
+  view: View {},
+}
+
+fn phone_at(left: Int, top: Int) -> Item {
+  Item {
+    kind: :text,
+    text: "Call 555 0100",
+    side: :back,
+    area: Rect.at(left, top, 500, 100),
+    view: flat_back,
+    is_essential: true,
+  }
+}
+
+fn problems(items: [Item], folds: [Fold] = letter_fold()) -> List<(Size, Problem)> {
+  flags_for(items, Layout(Sheet {}, folds)).map(flag => (flag.item, flag.problem))
+}
+
+test "an essential item is flagged if even a corner of it is behind the coupon" {
+  expect problems([coupon, phone_at(2100, 1700)]) == [(1, :behind_coupon)]
+  expect problems([phone_at(1481, 1401), coupon]) == [(0, :behind_coupon)]
+  expect problems([coupon, phone_at(1480, 1401), phone_at(2100, 1400)]) == []
+}
+
+test "what's behind the coupon is on the same paper, and not at the same place on the other page" {
+  expect problems([coupon, phone_at(100, 1700)]) == []
+}
+
+test "an item that isn't essential may be behind the coupon, or on it" {
+  offer = Item { ..phone_at(2100, 1700), is_essential: false }
+  expect problems([coupon, offer, Item { ..offer, side: :front, view: View {} }]) == []
+}
+
+test "an essential item on the coupon's own side is flagged too, but the coupon isn't" {
+  phone = Item { ..phone_at(2100, 1700), side: :front, view: View {} }
+  expect problems([Item { ..coupon, is_essential: true }, phone]) == [(1, :on_coupon)]
+}
+
+test "an address has to be on the outside" {
+  address = Item {
+    kind: :address,
+    side: :back,
+    area: Rect.at(1050, 800, 850, 400),
+    view: flat_back,
+  }
+
+  expect problems([address]) == []
+  expect problems([Item { ..address, area: Rect.at(2050, 800, 850, 400) }]) == [(0, :not_outside)]
+  expect problems([address], []) == []
+}
+
+test "text in the trimmed strip is flagged, but a coupon's margin may be trimmed" {
+  expect problems([phone_at(2470, 100), coupon]) == [(0, :cut_off)]
+}
+
+test "text that the folds now hide is flagged" {
+  cover = Item { ..phone_at(100, 100), view: View { stage: 2 } }
+  expect problems([cover]) == []
+  expect problems([cover], letter_fold().reversed()) == [(0, :hidden)]
+  expect problems([cover], [vertical(1980, :last, :over), vertical(400, :first, :over)])
+    == [(0, :hidden)]
+}
+
+test "text that's placed flat on a flap that folds down is flagged" {
+  expect problems([phone_at(100, 100)], [horizontal(1050, :first, :over)]) == [(0, :inverted)]
+}
+
+test "text that can't be printed as it's written is flagged" {
+  expect problems([Item { ..phone_at(100, 100), text: "one\ntwo" }]) == [(0, :too_long)]
+  expect problems([Item { ..phone_at(100, 100), text: "Łódź" }]) == [(0, :unprintable)]
+  expect problems([phone_at(100, 100), phone_at(150, 120)]) == [(1, :collides)]
+}
+
+test "a coupon in the middle of the sheet is flagged, and the worst flag comes first" {
+  island = Item { ..coupon, area: Rect.at(500, 500, 600, 600) }
+  expect problems([island, phone_at(600, 600)]) == [(1, :behind_coupon), (0, :not_at_edge)]
+}

@@ -1,7 +1,7 @@
 // All that follows from a sheet and its folds: the panels, the trimming, and what a reader meets at
 // each stage of opening it.
 import ./folding { Fold, Leaf, Packet }
-import ./geometry { Point, Rect }
+import ./geometry { Axis, Point, Rect }
 import ./panels { Face, Panels }
 import ./scene { Scene, View }
 import ./sheet { Sheet, Side }
@@ -55,6 +55,12 @@ pub fn Layout.new(sheet: Sheet, folds: [Fold]) -> Layout {
 }
 
 pub fn Layout.closed_stage(self) -> Size { @stages.size - 1 }
+
+// Returns the places along this axis where the sheet has to be cut.
+pub fn Layout.cuts(self, axis: Axis) -> List<Int> {
+  kept = @paper.along(axis)
+  [kept.start, kept.end].filter(at => 0 < at < @panels.sheet.length(axis))
+}
 
 pub fn Layout.scene(self, view: View) -> read Scene {
   if view.is_turned { @stages[view.stage].back } else { @stages[view.stage].front }

@@ -1,4 +1,3 @@
-import ./geometry { Axis }
 import ./samples { AnyFold, french_fold, horizontal, letter_fold, parallel_fold, vertical, z_fold }
 
 fn Layout.names(self, faces: [Face]) -> Text { faces.map(face => @panels.name(face)).join(" ") }

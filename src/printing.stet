@@ -1,0 +1,134 @@
+// Writes the two flat sides as a PDF file, the front and then the back, at their real size.
+import ./font
+import ./geometry { Axis, Rect, Span, mm }
+import ./items { Item }
+import ./layout { Layout }
+import ./sheet { Sheet, Side }
+import ./typeset { scaled, typeset }
+
+// Long enough to reach past the margin that an office printer leaves blank.
+const tick_length = 8 * mm
+
+// The edge that a printer has to flip the sheet on, so that it turns from left to right.
+pub fn flip_edge(sheet: Sheet) -> Str {
+  if sheet.orientation is :landscape { "short" } else { "long" }
+}
+
+pub fn pdf(items: [Item], layout: Layout) -> Text {
+  sheet = layout.panels.sheet
+  duplex = if flip_edge(sheet) == "short" { "DuplexFlipShortEdge" } else { "DuplexFlipLongEdge" }
+  size = "[0 0 {points(sheet.length(:x))} {points(sheet.length(:y))}]"
+  fonts = "<< /Font << /Regular 7 0 R /Bold 8 0 R >> >>"
+  file([
+    "<< /Type /Catalog /Pages 2 0 R /ViewerPreferences << /Duplex /{duplex} /PrintScaling /None >> >>",
+    "<< /Type /Pages /Kids [3 0 R 4 0 R] /Count 2 >>",
+    "<< /Type /Page /Parent 2 0 R /MediaBox {size} /Resources {fonts} /Contents 5 0 R >>",
+    "<< /Type /Page /Parent 2 0 R /MediaBox {size} /Resources {fonts} /Contents 6 0 R >>",
+    stream(page(:front, items, layout)),
+    stream(page(:back, items, layout)),
+    "<< /Type /Font /Subtype /Type1 /BaseFont /Helvetica /Encoding /WinAnsiEncoding >>",
+    "<< /Type /Font /Subtype /Type1 /BaseFont /Helvetica-Bold /Encoding /WinAnsiEncoding >>",
+  ])
+}
+
+fn page(side: Side, items: [Item], layout: Layout) -> Text {
+  sheet = layout.panels.sheet
+  to_page = sheet.to_page(side)
+
+  var commands = "0.6 G 0.3 w\n"
+  for guide in guides(layout) { commands.add(outline(to_page.apply(guide), sheet)) }
+
+  commands.add("0 G 0.8 w [4 3] 0 d\n")
+  for item in items {
+    if item.side != side { continue }
+    if item.kind is :coupon { commands.add(outline(to_page.apply(item.area), sheet)) }
+    commands.add(lettering(item, layout))
+  }
+
+  commands
+}
+
+// Returns a tick at both ends of each crease, and a line along each cut, as rectangles with no
+// width.
+fn guides(layout: Layout) -> List<Rect> {
+  whole = layout.panels.sheet.area()
+  var lines = List<Rect>()
+  for axis in Axis.all {
+    end = whole.along(axis.other()).end
+    for strip in layout.panels.strips(axis)[1..] {
+      crease = whole.with_span(axis, Span { start: strip.start, end: strip.start })
+      lines.push(crease.with_span(axis.other(), Span { start: 0, end: tick_length }))
+      lines.push(crease.with_span(axis.other(), Span { start: end - tick_length, end }))
+    }
+
+    for at in layout.cuts(axis) {
+      lines.push(whole.with_span(axis, Span { start: at, end: at }))
+    }
+  }
+
+  lines
+}
+
+// Strokes a rectangle on the page, or a line if it has no width. In PDF, y runs up from the bottom.
+fn outline(rect: Rect, sheet: Sheet) -> Text {
+  corner = "{points(rect.x.start)} {points(sheet.length(:y) - rect.y.end)}"
+  if rect.is_empty() {
+    "{corner} m {points(rect.x.end)} {points(sheet.length(:y) - rect.y.start)} l S\n"
+  } else {
+    "{corner} {points(rect.x.length())} {points(rect.y.length())} re S\n"
+  }
+}
+
+fn lettering(item: Item, layout: Layout) -> Text {
+  to_page = item.to_page(layout)
+  font_name = if item.lettering.is_bold { "Bold" } else { "Regular" }
+  across = if to_page.x.is_reversed { -1 } else { 1 }
+  up = if to_page.y.is_reversed { -1 } else { 1 }
+
+  var commands = ""
+  for line in typeset(item).lines {
+    baseline = line.box.y.start + scaled(950, item.lettering)
+    origin = to_page.apply(Rect.at(line.box.x.start, baseline, 0, 0))
+    place = "{points(origin.x.start)} {points(layout.panels.sheet.length(:y) - origin.y.start)}"
+    commands.add("BT /{font_name} {item.lettering.points} Tf {across} 0 0 {up} {place} Tm ")
+    commands.add("({escaped(line.text)}) Tj ET\n")
+  }
+
+  commands
+}
+
+// A character that the font lacks has been flagged, and prints as a question mark.
+fn escaped(text: Str) -> Text {
+  var written = ""
+  for char in text.chars {
+    code = font.code_for(char) else '?'
+    if code is '(' | ')' | '\\' or code > '~' {
+      written.add("\\{Int(code).to_radix(8, 3)}")
+    } else {
+      written.push(code)
+    }
+  }
+
+  written
+}
+
+fn points(length: Int) -> Text { (F64(length) * 72.0 / 254.0).to_fixed(2) }
+
+fn stream(contents: Str) -> Text {
+  "<< /Length {contents.size} >>\nstream\n{contents}\nendstream"
+}
+
+// Numbers the objects from 1, and adds the table that says where each begins.
+fn file(objects: [Text]) -> Text {
+  var written = "%PDF-1.7\n", offsets = "0000000000 65535 f \n"
+  for position, object in objects {
+    offsets.add("{written.size.zero_pad(10)} 00000 n \n")
+    written.add("{position + 1} 0 obj\n{object}\nendobj\n")
+  }
+
+  table_start = written.size
+  count = objects.size + 1
+  written.add("xref\n0 {count}\n{offsets}trailer\n<< /Size {count} /Root 1 0 R >>\n")
+  written.add("startxref\n{table_start}\n%%EOF\n")
+  written
+}

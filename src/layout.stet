@@ -56,6 +56,12 @@ pub fn Layout.new(sheet: Sheet, folds: [Fold]) -> Layout {
 
 pub fn Layout.closed_stage(self) -> Size { @stages.size - 1 }
 
+// Whether this fold could be made after all the others.
+pub fn Layout.can_add(self, fold: Fold) -> Bool {
+  _ = @stages[@closed_stage()].packet.hinge(fold) catch _ { return false }
+  true
+}
+
 // Returns the places along this axis where the sheet has to be cut.
 pub fn Layout.cuts(self, axis: Axis) -> List<Int> {
   kept = @paper.along(axis)

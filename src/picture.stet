@@ -1,0 +1,147 @@
+// Draws the paper as it lies in the current view, as large as the frame allows.
+import extra/tui { Frame, Style }
+import ./app { App }
+import ./folding { Leaf }
+import ./geometry { Axis, Point, Rect, Span, in_mm }
+import ./panels { Face }
+import ./sheet { Side }
+
+// Takes places in the view to cells. A cell is twice as tall as it's wide.
+data Zoom { outline: Rect, per_column: Int, left: Int, top: Int }
+
+fn Zoom.new(outline: Rect, columns: Int, rows: Int) -> Zoom {
+  (width, height) = (outline.x.length(), outline.y.length())
+  per_column = max(width.ceil_div(columns - 1), height.ceil_div(2 * (rows - 1)))
+  Zoom {
+    outline,
+    per_column,
+    left: (columns - 1 - width / per_column) / 2,
+    top: (rows - 1 - height / (2 * per_column)) / 2,
+  }
+}
+
+fn Zoom.cell(self, point: Point) -> Point {
+  Point {
+    x: @left + (point.x - @outline.x.start + @per_column / 2).floor_div(@per_column),
+    y: @top + (point.y - @outline.y.start + @per_column).floor_div(2 * @per_column),
+  }
+}
+
+// Returns the cells of a border around the rectangle, and all those inside.
+fn Zoom.cells(self, rect: Rect) -> Rect {
+  first = @cell(Point { x: rect.x.start, y: rect.y.start })
+  last = @cell(Point { x: rect.x.end, y: rect.y.end })
+  Rect.at(first.x, first.y, last.x - first.x + 1, last.y - first.y + 1)
+}
+
+fn inside(cells: Rect) -> Rect {
+  Rect.at(cells.x.start + 1, cells.y.start + 1, cells.x.length() - 2, cells.y.length() - 2)
+}
+
+// The back is cream, so that the two sides can be told apart at a glance.
+fn ink(side: Side, color: u8) -> Style {
+  Style { color: :numbered(color), background: :numbered(if side is :front { 231 } else { 230 }) }
+}
+
+const black = 16
+const gray = 243
+const blue = 26
+const red = 160
+
+pub fn draw(edit frame: Frame, app: App) {
+  if frame.columns < 2 or frame.rows < 2 { return }
+
+  zoom = Zoom(app.scene().outline, frame.columns, frame.rows)
+  for leaf in app.scene().leaves {
+    cells = zoom.cells(leaf.on_table())
+    fill(edit frame, cells, " ", ink(leaf.side_up(), black))
+    draw_border(edit frame, cells, "─", "│", ink(leaf.side_up(), gray))
+    draw_lines(edit frame, zoom, leaf, app)
+    draw_names(edit frame, zoom, leaf, app)
+  }
+
+  cursor = zoom.cell(app.cursor)
+  frame.put(cursor.x, cursor.y, "+", Style { ..ink(app.face().side, red), bold: true })
+  frame.cursor = (cursor.x, cursor.y)
+}
+
+fn fill(edit frame: Frame, cells: Rect, mark: Str, style: Style) {
+  if cells.is_empty() { return }
+  line = mark.repeat(cells.x.length())
+  for row in cells.y.start..cells.y.end { frame.put(cells.x.start, row, line, style) }
+}
+
+fn draw_border(edit frame: Frame, cells: Rect, across: Str, down: Str, style: Style) {
+  (left, top, right, bottom) = (cells.x.start, cells.y.start, cells.x.end - 1, cells.y.end - 1)
+  for row in [top, bottom] {
+    fill(edit frame, Rect.at(left, row, cells.x.length(), 1), across, style)
+  }
+
+  for column in [left, right] {
+    fill(edit frame, Rect.at(column, top, 1, cells.y.length()), down, style)
+  }
+
+  frame.put(left, top, "┌", style)
+  frame.put(right, top, "┐", style)
+  frame.put(left, bottom, "└", style)
+  frame.put(right, bottom, "┘", style)
+}
+
+// Returns the cells of the line that crosses `axis` at `at` on the sheet, if it crosses this leaf.
+fn line_cells(zoom: Zoom, leaf: Leaf, axis: Axis, at: Int) -> Rect? {
+  span = leaf.area.along(axis)
+  if not span.start < at < span.end { return none }
+
+  cells = zoom.cells(leaf.pose.apply(leaf.area.with_span(axis, Span { start: at, end: at })))
+  cells.with_span(axis.other(), inside(cells).along(axis.other()))
+}
+
+// Draws the creases that aren't folded yet, and the number of each fold at the end of its line.
+fn draw_lines(edit frame: Frame, zoom: Zoom, leaf: Leaf, app: App) {
+  (layout, side) = (app.leaflet.layout, leaf.side_up())
+  for axis in Axis.all {
+    mark = if axis is :x { "┆" } else { "┄" }
+    for strip in layout.panels.strips(axis) {
+      fill(
+        edit frame,
+        line_cells(zoom, leaf, axis, strip.start) else continue,
+        mark,
+        ink(side, blue),
+      )
+    }
+
+    // A cut is usually less than a cell from the edge.
+    for at in layout.cuts(axis) {
+      fill(edit frame, line_cells(zoom, leaf, axis, at) else continue, "╳", ink(side, red))
+    }
+  }
+
+  for position, fold in app.leaflet.design.folds {
+    cells = line_cells(zoom, leaf, fold.axis, fold.at) else continue
+    number = "{position + 1}"
+    (column, row) = if fold.axis is :x {
+      (cells.x.start, cells.y.end)
+    } else {
+      (cells.x.end + 1 - number.size, cells.y.start)
+    }
+
+    frame.put(column, row, number, Style { ..ink(side, blue), bold: true })
+  }
+}
+
+// Writes each face's name on its top edge, with its width if there's room.
+fn draw_names(edit frame: Frame, zoom: Zoom, leaf: Leaf, app: App) {
+  panels = app.leaflet.layout.panels
+  for row, row_span in panels.rows {
+    for column, column_span in panels.columns {
+      area = Rect { x: column_span, y: row_span }.common(leaf.area)
+      if area.is_empty() { continue }
+
+      cells = zoom.cells(leaf.pose.apply(area))
+      name = panels.name(Face { side: leaf.side_up(), column, row })
+      labels: List<Text> = [" {name} {in_mm(column_span.length())} mm ", " {name} ", name]
+      label = labels.first_where(each => each.size <= cells.x.length() - 2) else continue
+      frame.put(cells.x.start + 1, cells.y.start, label, ink(leaf.side_up(), gray))
+    }
+  }
+}

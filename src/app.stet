@@ -1,18 +1,25 @@
 // The state of the editor, and what the user can do to it. This knows nothing about the screen.
 part app_folds
 
-import ./design { Design }
+import ./design { Design, is_line_on }
 import ./folding { Fold, Leaf }
 import ./geometry { Axis, Point, mm }
 import ./leaflet { Leaflet }
 import ./panels { Face }
 import ./scene { Scene, View }
 
+// What the keys work on.
+pub type Mode =
+  | browsing
+  // The fold at this position in the order.
+  | adjusting_fold(Size)
+
 pub type App {
   pub readonly leaflet: Frozen<Leaflet>,
   pub readonly view: View = View {},
   // A place in the view, which is always on the paper.
   pub readonly cursor: Point,
+  pub readonly mode: Mode = :browsing,
   // What happened at the last key, if that needs saying.
   pub notice: Text = "",
 }
@@ -70,6 +77,8 @@ pub fn App.close_fold(edit self) {
   if @view.stage == @leaflet.design.folds.size { return @say("It's already closed.") }
   @look(View { ..@view, stage: @view.stage + 1 })
 }
+
+pub fn App.finish(edit self) { @mode = :browsing }
 
 pub fn App.say(edit self, notice: Str) { @notice = notice }
 

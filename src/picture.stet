@@ -60,6 +60,7 @@ pub fn draw(edit frame: Frame, app: App) {
     draw_names(edit frame, zoom, leaf, app)
   }
 
+  if app.mode is not :browsing { return }
   cursor = zoom.cell(app.cursor)
   frame.put(cursor.x, cursor.y, "+", Style { ..ink(app.face().side, red), bold: true })
   frame.cursor = (cursor.x, cursor.y)
@@ -118,6 +119,10 @@ fn draw_lines(edit frame: Frame, zoom: Zoom, leaf: Leaf, app: App) {
 
   for position, fold in app.leaflet.design.folds {
     cells = line_cells(zoom, leaf, fold.axis, fold.at) else continue
+    if app.mode == :adjusting_fold(position) {
+      fill(edit frame, cells, if fold.axis is :x { "┃" } else { "━" }, ink(side, red))
+    }
+
     number = "{position + 1}"
     (column, row) = if fold.axis is :x {
       (cells.x.start, cells.y.end)

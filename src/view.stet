@@ -16,9 +16,11 @@ pub fn show(edit app: App) {
   title_bar(app)
   ui.canvas((edit frame) => picture.draw(edit frame, app))
   status_line(app)
-  hints("o open  f fold  Space turn over  v,h add a fold line  q quit")
   view_keys(edit app)
-  browsing_keys(edit app)
+  match app.mode {
+    :browsing => browsing_keys(edit app)
+    :adjusting_fold(position) => fold_keys(edit app, position)
+  }
 }
 
 fn title_bar(app: App) {
@@ -34,6 +36,10 @@ fn title_bar(app: App) {
 fn status_line(app: App) {
   if not app.notice.is_empty() {
     return ui.label(app.notice, style: Style { color: :yellow, bold: true })
+  }
+
+  if app.mode is :adjusting_fold(position) {
+    return ui.label("Fold {report.fold_summary(position, app.leaflet.design.folds[position])}")
   }
 
   panels = app.leaflet.layout.panels
@@ -75,8 +81,25 @@ fn view_keys(edit app: App) {
 }
 
 fn browsing_keys(edit app: App) {
+  hints("o open  f fold  Space turn over  v,h add fold line  l adjust lines  q quit")
   if arrow() is some(step) { app.move_cursor(step) }
   if ui.is_pressed(:char('v')) { app.add_fold(:x) }
   if ui.is_pressed(:char('h')) { app.add_fold(:y) }
+  if ui.is_pressed(:char('l')) { app.adjust_folds() }
   if ui.is_pressed(:char('q')) { ui.quit() }
+}
+
+fn is_done() -> Bool { ui.is_pressed(:enter) or ui.is_pressed(:escape) }
+
+fn fold_keys(edit app: App, position: Size) {
+  hints("Arrows move (Shift: 1 mm)  d direction  - earlier  + later  s space evenly")
+  hints("Tab next line  x remove  o open  f fold  Space turn over  Enter done")
+  if arrow() is some(step) { app.move_fold(position, step) }
+  if ui.is_pressed(:tab) { app.choose_next_fold(position) }
+  if ui.is_pressed(:char('d')) { app.change_direction(position) }
+  if ui.is_pressed(:char('-')) { app.reorder_fold(position, is_later: false) }
+  if ui.is_pressed(:char('+')) { app.reorder_fold(position, is_later: true) }
+  if ui.is_pressed(:char('s')) { app.space_folds_evenly(position) }
+  if ui.is_pressed(:char('x')) { app.remove_fold(position) }
+  if is_done() { app.finish() }
 }

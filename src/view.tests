@@ -5,6 +5,7 @@ const up = "\x1b[A"
 const down = "\x1b[B"
 const right = "\x1b[C"
 const left = "\x1b[D"
+const shift_right = "\x1b[1;2C"
 
 // Adds a line at two thirds and then one at a third, and leaves the cursor on that one.
 const letter_fold = right.repeat(5) + "v" + left.repeat(10) + "v"
@@ -59,4 +60,44 @@ test "a line can't be added on a crease or at the edge" {
   expect screen_after("vv").contains("too near")
     and screen_after(up.repeat(20) + "h").contains("too near")
   expect app_after(down.repeat(20) + "h").leaflet.design.folds.is_empty()
+}
+
+fn folds_after(keys: Str) -> Text {
+  var summaries = List<Text>()
+  for position, fold in app_after(keys).leaflet.design.folds {
+    summaries.push(report.fold_summary(position, fold))
+  }
+
+  summaries.join("; ")
+}
+
+test "a line moves by 10 mm, or by 1 mm with Shift, and stops at the edge" {
+  expect folds_after("vl" + right + shift_right + up) == "1. left over, at 159.5 mm"
+  expect folds_after("hl" + up.repeat(20)) == "1. top over, at 5 mm"
+}
+
+test "a line moves the way that the arrow points on the back too" {
+  expect folds_after("v l" + right) == "1. left over, at 138.5 mm"
+}
+
+test "a fold has four directions" {
+  directions = [1, 2, 3, 4].map(presses => folds_after("vl" + "d".repeat(presses)).cut(',').0 + "")
+  expect directions == ["1. left under", "1. right over", "1. right under", "1. left over"]
+}
+
+test "the order of the folds decides which panel is the cover" {
+  expect folds_after(letter_fold + "l-") == "1. left over, at 99 mm; 2. right over, at 198 mm"
+  expect screen_after(letter_fold + "l-ff").contains("The reader sees B3 ")
+  expect folds_after(letter_fold + "l-++") == folds_after(letter_fold)
+}
+
+test "lines can be spaced evenly" {
+  expect folds_after("vh" + left.repeat(9) + "vls")
+    == "1. left over, at 198 mm; 2. top over, at 105 mm; 3. right over, at 99 mm"
+}
+
+test "lines can be removed while the leaflet is closed" {
+  expect folds_after(letter_fold + "l\tx") == "1. left over, at 99 mm"
+  app = app_after(letter_fold + "fflxx")
+  expect app.mode is :browsing and app.view.stage == 0
 }

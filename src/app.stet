@@ -13,6 +13,7 @@ pub type Mode =
   | browsing
   // The fold at this position in the order.
   | adjusting_fold(Size)
+  | reading_report
 
 pub type App {
   pub readonly leaflet: Frozen<Leaflet>,
@@ -77,6 +78,8 @@ pub fn App.close_fold(edit self) {
   if @view.stage == @leaflet.design.folds.size { return @say("It's already closed.") }
   @look(View { ..@view, stage: @view.stage + 1 })
 }
+
+pub fn App.open_report(edit self) { @mode = :reading_report }
 
 pub fn App.finish(edit self) { @mode = :browsing }
 

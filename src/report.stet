@@ -1,7 +1,10 @@
 // Says in words what the program has worked out.
+import unicode
 import ./folding { Fold }
-import ./geometry { in_mm }
-import ./layout { Layout }
+import ./geometry { Axis, Rect, Span, in_mm }
+import ./items { Item }
+import ./layout { Layout, TightFit }
+import ./leaflet { Leaflet }
 import ./panels { Face }
 import ./scene { View }
 
@@ -32,4 +35,94 @@ pub fn fold_summary(position: Size, fold: Fold) -> Text {
   }
 
   "{position + 1}. {flap} {fold.way.name}, at {in_mm(fold.at)} mm"
+}
+
+// Its kind, and the start of its text.
+pub fn item_name(item: Item) -> Text {
+  words = item.text.words().list().join(" ")
+  if words.is_empty() { return item.kind.title }
+
+  start = unicode.first_graphemes(words, 18)
+  "{item.kind.title} \"{start}{if start.size < words.size { "…" } else { "" }}\""
+}
+
+pub fn panel_facts(layout: Layout) -> List<Text> {
+  var facts: List<Text> = ["Widths: {addition(layout.panels.columns)}"]
+  if layout.panels.rows.size > 1 { facts.push("Heights: {addition(layout.panels.rows)}") }
+  facts.push("Facing outward: {face_names(layout.outward_faces(), layout)}")
+  facts.push("Print upside down: {face_names(layout.upside_down_faces(), layout)}")
+
+  trims = trimming(layout)
+  if trims.is_empty() { facts.push("To trim: none") }
+  facts + trims
+}
+
+fn addition(strips: [Span]) -> Text {
+  total = "{in_mm(strips.sum(strip => strip.length()))} mm"
+  if strips.size == 1 { return total }
+  "{strips.map(strip => in_mm(strip.length())).join(" + ")} = {total}"
+}
+
+// Several leaves or folds may need the same edge moved, and then the one that needs most decides.
+fn worst_fits(layout: Layout) -> List<TightFit> {
+  var worst = Map<(Axis, Int), TightFit>()
+  for fit in layout.tight_fits {
+    edit known = worst.get_or_insert((fit.tuck.axis, fit.tuck.edge), fit)
+    if fit.tuck.excess > known.tuck.excess { known = fit }
+  }
+
+  worst.values()
+}
+
+// Names the front of each panel that has this edge.
+fn panels_along(fit: TightFit, layout: Layout) -> Text {
+  edge = Span { start: fit.tuck.edge - 1, end: fit.tuck.edge + 1 }
+  line: Rect = layout.panels.sheet.area().with_span(fit.tuck.axis, edge)
+  faces = layout.panels.faces()
+    .filter(face => face.side is :front and layout.panels.area(face).overlaps(line))
+  face_names(faces, layout)
+}
+
+fn trimming(layout: Layout) -> List<Text> {
+  worst_fits(layout).filter(fit => fit.tuck.can_be_cut(layout.panels.sheet)).map(fit => {
+    "Trim {in_mm(fit.tuck.excess)} mm off {panels_along(fit, layout)} to tuck inside fold {fit.fold + 1}, or move its fold line."
+  })
+}
+
+// Everything that should be put right before printing.
+pub fn warnings(leaflet: Leaflet) -> List<Text> {
+  layout = leaflet.layout
+  var lines = leaflet.flags.map(
+    flag => "{item_name(leaflet.design.items[flag.item])} {flag.problem.message}."
+  )
+  for position in layout.unmade_folds {
+    lines.push("Fold {position + 1} is too near an edge or another crease, so it isn't made.")
+  }
+
+  for fit in worst_fits(layout) {
+    if fit.tuck.can_be_cut(layout.panels.sheet) { continue }
+    crease = "The crease joining {panels_along(fit, layout)}"
+    lines.push(
+      "{crease} is {in_mm(fit.tuck.excess)} mm too far out to tuck inside fold {fit.fold + 1}. Move a fold line."
+    )
+  }
+
+  lines
+}
+
+// What the reader meets in each view, from the closed leaflet to the flat sheet.
+pub fn walk_through(leaflet: Leaflet) -> List<Text> {
+  layout = leaflet.layout
+  var lines = List<Text>()
+  for stage in reverse 0..=layout.closed_stage() {
+    for is_turned in [false, true] {
+      view = View { stage, is_turned }
+      lines.push("{view_name(view, layout)}: {face_names(layout.faces_in(view), layout)}")
+      for item in leaflet.design.items {
+        if layout.scene(view).shows(item.side, item.area) { lines.push("  {item_name(item)}") }
+      }
+    }
+  }
+
+  lines
 }

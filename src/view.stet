@@ -6,6 +6,8 @@ import ./geometry { Point, in_mm, mm }
 import ./picture
 import ./report
 
+const sidebar_width = 31
+
 // This runs again after every key, so change the state only inside a handler.
 pub fn show(edit app: App) {
   ui.intercept_keys(_ => {
@@ -14,12 +16,16 @@ pub fn show(edit app: App) {
   })
 
   title_bar(app)
-  ui.canvas((edit frame) => picture.draw(edit frame, app))
+  ui.with_size((columns, _) => ui.row(height: :fill, gap: 1, () => {
+    ui.canvas((edit frame) => picture.draw(edit frame, app))
+    if columns >= 2 * sidebar_width { ui.column(width: :fixed(sidebar_width), () => findings(app)) }
+  }))
+
   status_line(app)
-  view_keys(edit app)
   match app.mode {
     :browsing => browsing_keys(edit app)
     :adjusting_fold(position) => fold_keys(edit app, position)
+    :reading_report => report_dialog(edit app)
   }
 }
 
@@ -30,6 +36,41 @@ fn title_bar(app: App) {
     ui.label(report.view_name(app.view, layout), style: Style { bold: true, reverse: true })
     ui.label("The reader sees {seen}", style: Style { reverse: true }, width: :fill)
     ui.label(app.leaflet.design.sheet.title(), style: Style { reverse: true })
+  })
+}
+
+fn heading(title: Str) { ui.label(title, style: Style { color: :cyan, bold: true }) }
+
+fn findings(app: App) {
+  heading("Folds")
+  if app.leaflet.design.folds.is_empty() {
+    ui.text("None yet. Point where one should go, and press v or h.")
+  }
+
+  for position, fold in app.leaflet.design.folds {
+    style = Style { reverse: app.mode == :adjusting_fold(position) }
+    ui.label(report.fold_summary(position, fold), style: style)
+  }
+
+  warnings = report.warnings(app.leaflet)
+  if not warnings.is_empty() { heading("Flagged ({warnings.size})") }
+  for warning in warnings { ui.text("! {warning}", style: Style { color: :red }) }
+
+  heading("Panels")
+  for fact in report.panel_facts(app.leaflet.layout) { ui.text(fact) }
+}
+
+// It has all that the sidebar may have no room for.
+fn report_dialog(edit app: App) {
+  ui.dialog("report", "Report", width: :percent(90), height: :percent(90), () => {
+    ui.scroll("lines", () => {
+      findings(app)
+      heading("What the reader meets")
+      for line in report.walk_through(app.leaflet) { ui.text(line) }
+    })
+
+    hints("Arrows scroll  Enter close")
+    if is_done() { app.finish() }
   })
 }
 
@@ -81,11 +122,14 @@ fn view_keys(edit app: App) {
 }
 
 fn browsing_keys(edit app: App) {
-  hints("o open  f fold  Space turn over  v,h add fold line  l adjust lines  q quit")
+  hints("o open  f fold  Space turn over  v,h add fold line  l adjust lines  i report")
+  hints("q quit")
+  view_keys(edit app)
   if arrow() is some(step) { app.move_cursor(step) }
   if ui.is_pressed(:char('v')) { app.add_fold(:x) }
   if ui.is_pressed(:char('h')) { app.add_fold(:y) }
   if ui.is_pressed(:char('l')) { app.adjust_folds() }
+  if ui.is_pressed(:char('i')) { app.open_report() }
   if ui.is_pressed(:char('q')) { ui.quit() }
 }
 
@@ -94,6 +138,7 @@ fn is_done() -> Bool { ui.is_pressed(:enter) or ui.is_pressed(:escape) }
 fn fold_keys(edit app: App, position: Size) {
   hints("Arrows move (Shift: 1 mm)  d direction  - earlier  + later  s space evenly")
   hints("Tab next line  x remove  o open  f fold  Space turn over  Enter done")
+  view_keys(edit app)
   if arrow() is some(step) { app.move_fold(position, step) }
   if ui.is_pressed(:tab) { app.choose_next_fold(position) }
   if ui.is_pressed(:char('d')) { app.change_direction(position) }

@@ -101,3 +101,13 @@ test "lines can be removed while the leaflet is closed" {
   app = app_after(letter_fold + "fflxx")
   expect app.mode is :browsing and app.view.stage == 0
 }
+
+test "the sidebar follows the folds" {
+  expect screen_after(letter_fold).contains("Trim 2 mm off F3")
+  expect screen_after(letter_fold + "l\t" + shift_right).contains("To trim: none")
+}
+
+test "the report opens and closes" {
+  expect screen_after(letter_fold + "i").contains("Opened 1 of 2, front: F1 B3")
+  expect app_after("i\r").mode is :browsing
+}

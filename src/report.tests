@@ -1,0 +1,58 @@
+import ./design { Design }
+import ./samples { french_fold, letter_fold, parallel_fold, vertical }
+
+fn leaflet_with(folds: [Fold], items: [Item] = []) -> Leaflet {
+  var design = Design()
+  for fold in folds { design.add_fold(fold) }
+  for item in items { design.add_item(item) }
+  Leaflet(design)
+}
+
+test "the facts of a letter fold" {
+  expect panel_facts(leaflet_with(letter_fold()).layout) == [
+    "Widths: 99 + 99 + 99 = 297 mm",
+    "Facing outward: B1 B2",
+    "Print upside down: none",
+    "Trim 2 mm off F3 to tuck inside fold 2, or move its fold line.",
+  ]
+}
+
+test "the facts of a French fold" {
+  expect panel_facts(leaflet_with(french_fold()).layout) == [
+    "Widths: 148.5 + 148.5 = 297 mm",
+    "Heights: 105 + 105 = 210 mm",
+    "Facing outward: B3 B4",
+    "Print upside down: B1 B2",
+    "To trim: none",
+  ]
+}
+
+test "folds that don't work are warned of, once each" {
+  roll = [vertical(2228, :last, :over), vertical(1486, :last, :over), vertical(744, :first, :over)]
+  expect warnings(leaflet_with(roll))
+    == ["The crease joining F3 F4 is 2 mm too far out to tuck inside fold 3. Move a fold line."]
+  expect warnings(leaflet_with(parallel_fold() + [vertical(743, :first, :over)]))
+    == ["Fold 3 is too near an edge or another crease, so it isn't made."]
+}
+
+test "the walk-through lists an item in each view that shows it" {
+  area = Rect.at(2050, 100, 800, 200)
+  flap = Item {
+    kind: :text,
+    text: "Your first\ncheck-up is free",
+    side: :back,
+    area,
+    view: View { stage: 1 },
+  }
+
+  expect walk_through(leaflet_with(letter_fold(), [flap])) == [
+    "Closed, front: B1",
+    "Closed, back: B2",
+    "Opened 1 of 2, front: F1 B3",
+    "  Text \"Your first check-u…\"",
+    "Opened 1 of 2, back: B1 B2",
+    "Flat, front: F1 F2 F3",
+    "Flat, back: B1 B2 B3",
+    "  Text \"Your first check-u…\"",
+  ]
+}

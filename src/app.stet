@@ -1,18 +1,23 @@
 // The state of the editor, and what the user can do to it. This knows nothing about the screen.
-part app_folds
+part app_folds, app_items
 
+import unicode
 import ./design { Design, is_line_on }
 import ./folding { Fold, Leaf }
-import ./geometry { Axis, Point, mm }
+import ./geometry { Axis, Point, Rect, Span, mm }
+import ./items { Item, Kind }
 import ./leaflet { Leaflet }
 import ./panels { Face }
 import ./scene { Scene, View }
+import ./typeset { typeset }
 
 // What the keys work on.
 pub type Mode =
   | browsing
   // The fold at this position in the order.
   | adjusting_fold(Size)
+  // The item at this position in the design, or else a new one.
+  | typing(Size?, Item)
   | reading_report
 
 pub type App {
@@ -20,14 +25,20 @@ pub type App {
   pub readonly view: View = View {},
   // A place in the view, which is always on the paper.
   pub readonly cursor: Point,
+  // The position of an item that's under the cursor.
+  pub readonly selected: Size? = none,
   pub readonly mode: Mode = :browsing,
+  // The text that's being typed.
+  pub draft: Text = "",
   // What happened at the last key, if that needs saying.
   pub notice: Text = "",
 }
 
 pub fn App.new(take design: Design) -> App {
   cursor = design.sheet.area().middle()
-  App { leaflet: Frozen.of(Leaflet(design)), cursor }
+  var app = App { leaflet: Frozen.of(Leaflet(design)), cursor }
+  app.point_at(cursor)
+  app
 }
 
 pub fn App.scene(self) -> read Scene { @leaflet.layout.scene(@view) }
@@ -44,13 +55,17 @@ pub fn App.face(self) -> Face {
     else panic("the cursor is off the sheet")
 }
 
-// Puts the cursor as near to this point as the paper reaches.
+// Puts the cursor as near to this point as the paper reaches, and selects the top item there.
 fn App.point_at(edit self, point: Point) {
   outline = @scene().outline
   @cursor = Point {
     x: point.x.clamp(outline.x.start, outline.x.end - 1),
     y: point.y.clamp(outline.y.start, outline.y.end - 1),
   }
+
+  (side, place) = (@face().side, @place())
+  @selected =
+    @leaflet.design.items.find_last_where(item => item.side == side and item.area.has(place))
 }
 
 pub fn App.move_cursor(edit self, by: Point) {

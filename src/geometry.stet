@@ -36,6 +36,13 @@ pub fn Span.common(self, other: Span) -> Span {
 
 pub fn Span.overlaps(self, other: Span) -> Bool { max(@start, other.start) < min(@end, other.end) }
 
+// Slides the span the least distance into `room`, and shortens it only if it's longer than that.
+pub fn Span.fitted(self, room: Span) -> Span {
+  length = min(@length(), room.length())
+  start = @start.clamp(room.start, room.end - length)
+  Span { start, end: start + length }
+}
+
 pub data Point { x: Int, y: Int }
 
 pub fn Point.along(self, axis: Axis) -> Int {
@@ -47,6 +54,16 @@ pub data Rect { x: Span, y: Span }
 pub fn Rect.at(left: Int, top: Int, width: Int, height: Int) -> Rect {
   Rect { x: Span { start: left, end: left + width }, y: Span { start: top, end: top + height } }
 }
+
+pub fn Rect.centered(middle: Point, width: Int, height: Int) -> Rect {
+  Rect.at(middle.x - width / 2, middle.y - height / 2, width, height)
+}
+
+pub fn Rect.inset(self, by: Int) -> Rect {
+  Rect.at(@x.start + by, @y.start + by, @x.length() - 2 * by, @y.length() - 2 * by)
+}
+
+pub fn Rect.fitted(self, room: Rect) -> Rect { Rect { x: @x.fitted(room.x), y: @y.fitted(room.y) } }
 
 pub fn Rect.along(self, axis: Axis) -> Span {
   if axis is :x { @x } else { @y }

@@ -1,5 +1,5 @@
 // The things that are placed on the sheet, and which way up they print.
-import ./geometry { Pose, Rect, Span, Track, mm }
+import ./geometry { Pose, Rect, Track, mm }
 import ./layout { Layout }
 import ./scene { View }
 import ./sheet { Side }
@@ -32,13 +32,7 @@ pub data Item {
 }
 
 // The part of the area that text may fill. It's empty if the item is very small.
-pub fn Item.text_area(self) -> Rect {
-  padding = @kind.padding
-  Rect {
-    x: Span { start: @area.x.start + padding, end: @area.x.end - padding },
-    y: Span { start: @area.y.start + padding, end: @area.y.end - padding },
-  }
-}
+pub fn Item.text_area(self) -> Rect { @area.inset(@kind.padding) }
 
 pub fn Item.prints_upside_down(self, layout: Layout) -> Bool {
   layout.leaf_with(@area.middle(), @view).is_upside_down()

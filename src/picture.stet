@@ -3,6 +3,8 @@ import extra/tui { Frame, Style }
 import ./app { App }
 import ./folding { Leaf }
 import ./geometry { Axis, Point, Rect, Span, in_mm }
+import ./glyphs
+import ./items { Item, Kind }
 import ./panels { Face }
 import ./sheet { Side }
 
@@ -34,10 +36,6 @@ fn Zoom.cells(self, rect: Rect) -> Rect {
   Rect.at(first.x, first.y, last.x - first.x + 1, last.y - first.y + 1)
 }
 
-fn inside(cells: Rect) -> Rect {
-  Rect.at(cells.x.start + 1, cells.y.start + 1, cells.x.length() - 2, cells.y.length() - 2)
-}
-
 // The back is cream, so that the two sides can be told apart at a glance.
 fn ink(side: Side, color: u8) -> Style {
   Style { color: :numbered(color), background: :numbered(if side is :front { 231 } else { 230 }) }
@@ -58,11 +56,19 @@ pub fn draw(edit frame: Frame, app: App) {
     draw_border(edit frame, cells, "─", "│", ink(leaf.side_up(), gray))
     draw_lines(edit frame, zoom, leaf, app)
     draw_names(edit frame, zoom, leaf, app)
+    for position, item in app.leaflet.design.items {
+      if item.side == leaf.side_up() and item.area.overlaps(leaf.area) {
+        draw_item(edit frame, zoom, leaf, app, position)
+      }
+    }
   }
 
   if app.mode is not :browsing { return }
   cursor = zoom.cell(app.cursor)
-  frame.put(cursor.x, cursor.y, "+", Style { ..ink(app.face().side, red), bold: true })
+  if app.selected is none {
+    frame.put(cursor.x, cursor.y, "+", Style { ..ink(app.face().side, red), bold: true })
+  }
+
   frame.cursor = (cursor.x, cursor.y)
 }
 
@@ -94,7 +100,7 @@ fn line_cells(zoom: Zoom, leaf: Leaf, axis: Axis, at: Int) -> Rect? {
   if not span.start < at < span.end { return none }
 
   cells = zoom.cells(leaf.pose.apply(leaf.area.with_span(axis, Span { start: at, end: at })))
-  cells.with_span(axis.other(), inside(cells).along(axis.other()))
+  cells.with_span(axis.other(), cells.inset(1).along(axis.other()))
 }
 
 // Draws the creases that aren't folded yet, and the number of each fold at the end of its line.
@@ -149,4 +155,70 @@ fn draw_names(edit frame: Frame, zoom: Zoom, leaf: Leaf, app: App) {
       frame.put(cells.x.start + 1, cells.y.start, label, ink(leaf.side_up(), gray))
     }
   }
+}
+
+table tint(kind: Kind) -> u8 {
+  :text    => 254
+  :address => 153
+  :coupon  => 222
+}
+
+// An item that's all on the leaf gets at least one cell inside its border, however small it is.
+fn item_cells(zoom: Zoom, leaf: Leaf, item: Item, interior: Rect) -> Rect {
+  outer = zoom.cells(leaf.pose.apply(item.area))
+  cells = Rect.at(
+    outer.x.start,
+    outer.y.start,
+    max(outer.x.length() - 1, 1),
+    max(outer.y.length() - 1, 1),
+  )
+  if leaf.area.inset(-folding.reach).contains(item.area) { cells.fitted(interior) } else { cells }
+}
+
+fn draw_item(edit frame: Frame, zoom: Zoom, leaf: Leaf, app: App, position: Size) {
+  interior = zoom.cells(leaf.on_table()).inset(1)
+  if interior.is_empty() { return }
+
+  item = app.leaflet.design.items[position]
+  cells = item_cells(zoom, leaf, item, interior)
+  is_flagged = app.leaflet.flags.any(flag => flag.item == position)
+  style = Style {
+    color: :numbered(if is_flagged { red } else { black }),
+    background: :numbered(tint(item.kind)),
+    bold: item.lettering.is_bold,
+    reverse: app.selected == position and app.mode is not :adjusting_fold(_),
+  }
+
+  // The item is drawn whole, and then cut to the leaf, since it may run round a fold.
+  var own = Frame.new((cells.x.length(), cells.y.length()))
+  whole = Rect.at(0, 0, own.columns, own.rows)
+  has_border = item.kind is :coupon and own.columns >= 8 and own.rows >= 4
+  if has_border { draw_border(edit own, whole, "╌", "╎", style) }
+
+  text_cells = if has_border { whole.inset(1) } else { whole }
+  text = if item.text.is_empty() { "({item.kind.name})" } else { copy item.text }
+  is_upside_down = item.prints_upside_down(app.leaflet.layout) != leaf.is_upside_down()
+  for row, chars in glyphs.rows(
+    text,
+    text_cells.x.length(),
+    text_cells.y.length(),
+    item.is_centered,
+    is_upside_down,
+  ) {
+    own.put(
+      text_cells.x.start,
+      text_cells.y.start + row,
+      chars.map(char => "{char}").join(""),
+      style,
+    )
+  }
+
+  shown = cells.common(interior)
+  if shown.is_empty() { return }
+  var window = Frame.new((shown.x.length(), shown.y.length()))
+  for row, runs in own.runs() {
+    window.put_row(cells.x.start - shown.x.start, cells.y.start - shown.y.start + row, runs)
+  }
+
+  frame.put_frame(shown.x.start, shown.y.start, window)
 }

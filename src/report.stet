@@ -126,3 +126,13 @@ pub fn walk_through(leaflet: Leaflet) -> List<Text> {
 
   lines
 }
+
+pub fn item_summary(item: Item, layout: Layout) -> Text {
+  var notes: List<Text> = [
+    "{in_mm(item.area.x.length())} × {in_mm(item.area.y.length())} mm",
+    "{item.lettering.points} pt",
+  ]
+  if item.is_essential { notes.push("essential") }
+  if item.prints_upside_down(layout) { notes.push("prints upside down") }
+  "{item_name(item)}: {notes.join(", ")}"
+}

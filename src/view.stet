@@ -3,6 +3,7 @@ import extra/term_ui as ui
 import extra/tui { Key, Style }
 import ./app { App }
 import ./geometry { Point, in_mm, mm }
+import ./items { Kind }
 import ./picture
 import ./report
 
@@ -25,6 +26,7 @@ pub fn show(edit app: App) {
   match app.mode {
     :browsing => browsing_keys(edit app)
     :adjusting_fold(position) => fold_keys(edit app, position)
+    :typing(_, item) => typing_dialog(edit app, item.kind)
     :reading_report => report_dialog(edit app)
   }
 }
@@ -83,6 +85,10 @@ fn status_line(app: App) {
     return ui.label("Fold {report.fold_summary(position, app.leaflet.design.folds[position])}")
   }
 
+  if app.selected is some(position) {
+    return ui.label(report.item_summary(app.leaflet.design.items[position], app.leaflet.layout))
+  }
+
   panels = app.leaflet.layout.panels
   outline = app.scene().outline
   across = in_mm(app.cursor.x - outline.x.start)
@@ -123,12 +129,17 @@ fn view_keys(edit app: App) {
 
 fn browsing_keys(edit app: App) {
   hints("o open  f fold  Space turn over  v,h add fold line  l adjust lines  i report")
-  hints("q quit")
+  hints("t text  a address  c coupon  Tab next item  Enter retype  q quit")
   view_keys(edit app)
   if arrow() is some(step) { app.move_cursor(step) }
   if ui.is_pressed(:char('v')) { app.add_fold(:x) }
   if ui.is_pressed(:char('h')) { app.add_fold(:y) }
   if ui.is_pressed(:char('l')) { app.adjust_folds() }
+  if ui.is_pressed(:char('t')) { app.begin_item(:text) }
+  if ui.is_pressed(:char('a')) { app.begin_item(:address) }
+  if ui.is_pressed(:char('c')) { app.begin_item(:coupon) }
+  if ui.is_pressed(:tab) { app.select_next() }
+  if ui.is_pressed(:enter) { app.begin_retyping() }
   if ui.is_pressed(:char('i')) { app.open_report() }
   if ui.is_pressed(:char('q')) { ui.quit() }
 }
@@ -147,4 +158,12 @@ fn fold_keys(edit app: App, position: Size) {
   if ui.is_pressed(:char('s')) { app.space_folds_evenly(position) }
   if ui.is_pressed(:char('x')) { app.remove_fold(position) }
   if is_done() { app.finish() }
+}
+
+fn typing_dialog(edit app: App, kind: Kind) {
+  ui.dialog("typing", kind.title, width: :fixed(60), gap: 1, () => {
+    if ui.text_input("draft", edit app.draft, max_rows: 10) { app.accept_draft() }
+    hints("Enter done  Ctrl-J new line  Esc cancel")
+    if ui.is_pressed(:escape) { app.finish() }
+  })
 }

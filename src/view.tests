@@ -1,10 +1,14 @@
 // A Session runs the view with no terminal.
 import ./design { Design }
+import ./geometry { Rect }
+import ./items { Item }
+import ./scene { View }
 
 const up = "\x1b[A"
 const down = "\x1b[B"
 const right = "\x1b[C"
 const left = "\x1b[D"
+const escape = "\x1b"
 const shift_right = "\x1b[1;2C"
 
 // Adds a line at two thirds and then one at a third, and leaves the cursor on that one.
@@ -110,4 +114,47 @@ test "the sidebar follows the folds" {
 test "the report opens and closes" {
   expect screen_after(letter_fold + "i").contains("Opened 1 of 2, front: F1 B3")
   expect app_after("i\r").mode is :browsing
+}
+
+fn items_after(keys: Str) -> List<Item> { app_after(keys).leaflet.design.items }
+
+test "text on a cover that folds down is upright there, and upside down on the flat sheet" {
+  expect screen_after("hfthello\r").contains("hello")
+  expect screen_after("hfthello\r").contains("prints upside down")
+  flat_back = screen_after("hfthello\ro ")
+  expect flat_back.contains("ollǝɥ")
+  expect not screen_after("hfthello\ro").contains("ollǝɥ")
+}
+
+test "an address goes on the panel that shows, and starts out essential" {
+  [address] = items_after(letter_fold + "ff aJo Smith\nHigh St\r") else panic("there's one item")
+  expect address.side is :back and address.view == View { stage: 2, is_turned: true }
+  expect Rect.at(990, 0, 990, 2100).contains(address.area) and address.is_essential
+  expect address.text == "Jo Smith\nHigh St"
+}
+
+test "an address on the back of the coupon is flagged" {
+  keys = down.repeat(8) + "c10% off\r a\r"
+  expect screen_after(keys).contains("! Address is essential, but on")
+  expect not screen_after(down.repeat(8) + "c10% off\r " + up.repeat(8) + "a\r").contains("Flagged")
+}
+
+test "an item grows to hold its text" {
+  app = app_after("t" + "line\n".repeat(12) + "\r")
+  expect app.leaflet.design.items[0].area.y.length() == 608 and app.leaflet.flags.is_empty()
+}
+
+test "text can be retyped, canceled or emptied" {
+  expect items_after("tone\r\r two\r")[0].text == "one two"
+  expect items_after("tone\r\r two" + escape)[0].text == "one"
+  expect items_after("tone\r\r\x15\r").is_empty() and items_after("t\r").is_empty()
+}
+
+test "pasted text is tidied" {
+  expect items_after("t\x1b[200~cafe\u{301}\tau\rlait\x1b[201~\r")[0].text == "café au\nlait"
+}
+
+test "Tab goes to a view that shows the next item" {
+  app = app_after(letter_fold + "tinside\rfftcover\r\t")
+  expect app.selected == 0 and app.view == View {}
 }

@@ -1,0 +1,135 @@
+// Placing items, and typing their text.
+part of app
+
+const margin = 5 * mm
+
+// The least width or height that the user can give an item.
+const least_length = 10 * mm
+
+// Selects the item, and moves to a view that shows it if this one doesn't.
+fn App.select(edit self, position: Size) {
+  item = @leaflet.design.items[position]
+  for view in [@view, item.view, View { stage: 0, is_turned: item.side is :back }] {
+    patches = @leaflet.layout.scene(view).patches
+    patch = patches.first_where(
+      each => each.side_up() == item.side and each.area.overlaps(item.area)
+    ) else continue
+    @view = view
+    @cursor = patch.pose.apply(patch.area.common(item.area)).middle()
+    @selected = position
+    return
+  }
+
+  panic("the flat sheet shows every item")
+}
+
+pub fn App.select_next(edit self) {
+  count = @leaflet.design.items.size
+  if count == 0 { return @say("Nothing is placed yet. Press t, a or c.") }
+  @select(if @selected is some(position) { (position + 1) % count } else { 0 })
+}
+
+// Returns the part of the view that shows the panel under the cursor.
+fn App.panel_room(self) -> Rect {
+  patch = @patch_at_cursor()
+  patch.pose.apply(patch.area.common(@leaflet.layout.panels.area(@face())))
+}
+
+// Returns the item as it would be if it were placed at `shown`, which is a part of this view.
+fn App.placed(self, item: Item, shown: Rect) -> Item {
+  patch = @patch_at_cursor()
+  Item { ..item, side: patch.side_up(), area: patch.pose.inverse().apply(shown), view: @view }
+}
+
+// Asks for the text of a new item, which goes in the panel under the cursor.
+pub fn App.begin_item(edit self, kind: Kind) {
+  room = @panel_room()
+  within_margins = room.inset(margin)
+  if min(within_margins.x.length(), within_margins.y.length()) < least_length {
+    return @say("Too little of this panel shows to put anything on it.")
+  }
+
+  shown = match kind {
+    :text => Rect.centered(@cursor, room.x.length(), 20 * mm).fitted(within_margins)
+    :address => Rect.centered(@cursor, 85 * mm, 40 * mm).fitted(within_margins)
+    :coupon => {
+      // It takes the nearer end of the panel, where it can be torn off.
+      end = if @cursor.y < room.y.middle() { room.y.start } else { room.y.end }
+      Rect.centered(Point { x: @cursor.x, y: end }, room.x.length(), 60 * mm).fitted(room)
+    }
+  }
+
+  blank = Item { kind, side: :front, area: shown, view: @view, is_essential: kind is :address }
+  @draft = ""
+  @mode = :typing(none, @placed(blank, shown))
+}
+
+fn App.chosen(edit self) -> Size? {
+  if @selected is none { @say("Point at an item first, or press Tab.") }
+  @selected
+}
+
+pub fn App.begin_retyping(edit self) {
+  position = @chosen() else return
+  item = @leaflet.design.items[position]
+  @draft = item.text
+  @mode = :typing(position, item)
+}
+
+// An address area or a coupon may be blank, but a text with nothing in it goes away.
+pub fn App.accept_draft(edit self) {
+  :typing(position, item) = @mode else return
+  typed = Item { ..item, text: tidied(@draft) }
+  is_wanted = typed.kind is not :text or not typed.text.is_empty()
+  @finish()
+
+  match position {
+    some(known) => if is_wanted { @set_item(known, @grown(typed)) } else { @remove_item(known) }
+    none => if is_wanted { @add_item(@grown(typed)) }
+  }
+}
+
+// Pasted text may have tabs, carriage returns, and accents that are apart from their letters.
+fn tidied(typed: Str) -> Text {
+  unicode.nfc(typed.replace("\r\n", "\n").replace("\r", "\n").replace("\t", " ").trim_end())
+}
+
+// An item stays on the paper that's flat in its own view, so that all of it reads upright there.
+fn App.bounds(self, item: Item) -> Rect {
+  @leaflet.layout.leaf_with(item.area.middle(), item.view).area.around(item.area)
+}
+
+// Returns the item, made taller if its text needs that.
+fn App.grown(self, item: Item) -> Item {
+  height = typeset(item).full_height
+  if height <= item.area.y.length() { return item }
+
+  start = if item.prints_upside_down(@leaflet.layout) {
+    item.area.y.end - height
+  } else {
+    item.area.y.start
+  }
+
+  taller = item.area.with_span(:y, Span { start, end: start + height })
+  Item { ..item, area: taller.fitted(@bounds(item)) }
+}
+
+fn App.add_item(edit self, take item: Item) {
+  var changed = @leaflet.design
+  changed.add_item(item)
+  @change(changed)
+  @select(@leaflet.design.items.size - 1)
+}
+
+fn App.set_item(edit self, position: Size, take item: Item) {
+  var changed = @leaflet.design
+  changed.set_item(position, item)
+  @change(changed)
+  @select(position)
+}
+
+fn App.remove_item(edit self, position: Size) {
+  var changed = @leaflet.design
+  _ = changed.remove_item(position)
+  @change(changed)
+}

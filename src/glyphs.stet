@@ -1,0 +1,66 @@
+// Lays out an item's text in the terminal's cells, upright or upside down.
+import extra/tui
+import ./font
+
+// Each character here looks like the one below it, turned half round.
+const upright = "abcdefghijkmnpqrtuvwyACEFGJLMPTUVWY369.,!?()[]<>'_"
+const inverted = "ɐqɔpǝɟƃɥᴉɾʞɯudbɹʇnʌʍʎ∀ƆƎℲ⅁ſ⅂WԀ⊥∩ΛM⅄Ɛ96˙'¡¿)(][><,‾"
+
+fn turned(char: Char) -> Char {
+  if upright.char_list().find(char) is some(position) {
+    inverted.char_list()[position]
+  } else {
+    char
+  }
+}
+
+// Returns `height` rows of `width` characters. Text that doesn't fit ends in an ellipsis.
+pub fn rows(
+  text: Str,
+  width: Size,
+  height: Size,
+  is_centered: Bool,
+  is_upside_down: Bool,
+) -> List<List<Char>> {
+  var grid = List.filled(height, List.filled(width, Char(' ')))
+  if width == 0 or height == 0 { return grid }
+
+  lines = tui.wrap([tui.Run { text: as_printed(text) }], width)
+  for row, runs in lines.first_items(height) {
+    line = runs.map(run => copy run.text).join("")
+    chars = line.trim_end().char_list()
+    shown = chars.first_items(width)
+    indent = if is_centered { (width - shown.size) / 2 } else { 0 }
+    for column, char in shown { grid[row][indent + column] = char }
+  }
+
+  if lines.size > height { grid[height - 1][width - 1] = '…' }
+  if is_upside_down {
+    grid.reversed().map(row => row.reversed().map(char => turned(char)))
+  } else {
+    grid
+  }
+}
+
+// Shows a character that the font lacks as it would print. That also makes each one a cell wide.
+fn as_printed(text: Str) -> Text {
+  var printed = ""
+  for char in text.chars {
+    printed.push_char(if char == '\n' or font.code_for(char) is not none { char } else { '?' })
+  }
+
+  printed
+}
+
+fn shown(grid: [List<Char>]) -> List<Text> { grid.map(row => row.map(char => "{char}").join("")) }
+
+test "text wraps, and ends in an ellipsis if there's more" {
+  expect shown(rows("Call us today", 8, 2, false, false)) == ["Call us ", "today   "]
+  expect shown(rows("Call us today", 8, 1, false, false)) == ["Call us…"]
+  expect shown(rows("歯", 3, 1, true, false)) == [" ? "]
+}
+
+test "upside-down text starts at the bottom right" {
+  expect upright.char_count() == inverted.char_count()
+  expect shown(rows("hello\nup", 6, 2, false, true)) == ["    dn", " ollǝɥ"]
+}

@@ -1,11 +1,11 @@
 // The state of the editor, and what the user can do to it. This knows nothing about the screen.
-part app_folds, app_items
+part app_folds, app_items, app_arranging
 
 import unicode
 import ./design { Design, is_line_on }
 import ./folding { Fold, Leaf }
 import ./geometry { Axis, Point, Rect, Span, mm }
-import ./items { Item, Kind }
+import ./items { Item, Kind, Lettering }
 import ./leaflet { Leaflet }
 import ./panels { Face }
 import ./scene { Scene, View }
@@ -18,6 +18,8 @@ pub type Mode =
   | adjusting_fold(Size)
   // The item at this position in the design, or else a new one.
   | typing(Size?, Item)
+  | moving(Size)
+  | resizing(Size)
   | reading_report
 
 pub type App {
@@ -28,6 +30,7 @@ pub type App {
   // The position of an item that's under the cursor.
   pub readonly selected: Size? = none,
   pub readonly mode: Mode = :browsing,
+  clipboard: Item? = none,
   // The text that's being typed.
   pub draft: Text = "",
   // What happened at the last key, if that needs saying.

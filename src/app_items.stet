@@ -6,6 +6,10 @@ const margin = 5 * mm
 // The least width or height that the user can give an item.
 const least_length = 10 * mm
 
+const cramped_notice = "Too little of this panel shows to put anything on it."
+
+fn is_cramped(room: Rect) -> Bool { min(room.x.length(), room.y.length()) < least_length }
+
 // Selects the item, and moves to a view that shows it if this one doesn't.
 fn App.select(edit self, position: Size) {
   item = @leaflet.design.items[position]
@@ -45,9 +49,7 @@ fn App.placed(self, item: Item, shown: Rect) -> Item {
 pub fn App.begin_item(edit self, kind: Kind) {
   room = @panel_room()
   within_margins = room.inset(margin)
-  if min(within_margins.x.length(), within_margins.y.length()) < least_length {
-    return @say("Too little of this panel shows to put anything on it.")
-  }
+  if is_cramped(within_margins) { return @say(cramped_notice) }
 
   shown = match kind {
     :text => Rect.centered(@cursor, room.x.length(), 20 * mm).fitted(within_margins)

@@ -164,6 +164,7 @@ table tint(kind: Kind) -> u8 {
 }
 
 // An item that's all on the leaf gets at least one cell inside its border, however small it is.
+// One that only loses its margin to trimming counts as all on the leaf.
 fn item_cells(zoom: Zoom, leaf: Leaf, item: Item, interior: Rect) -> Rect {
   outer = zoom.cells(leaf.pose.apply(item.area))
   cells = Rect.at(

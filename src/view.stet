@@ -27,8 +27,14 @@ pub fn show(edit app: App) {
     :browsing => browsing_keys(edit app)
     :adjusting_fold(position) => fold_keys(edit app, position)
     :typing(_, item) => typing_dialog(edit app, item.kind)
+    :moving(position) => if adjustment("move it") is some(step) { app.move_item(position, step) }
+    :resizing(position) => if adjustment("move its bottom right corner") is some(step) {
+      app.resize_item(position, step)
+    }
     :reading_report => report_dialog(edit app)
   }
+
+  if app.mode is not :browsing and is_done() { app.finish() }
 }
 
 fn title_bar(app: App) {
@@ -129,19 +135,41 @@ fn view_keys(edit app: App) {
 
 fn browsing_keys(edit app: App) {
   hints("o open  f fold  Space turn over  v,h add fold line  l adjust lines  i report")
-  hints("t text  a address  c coupon  Tab next item  Enter retype  q quit")
+  if app.selected is none {
+    hints("t text  a address  c coupon  y paste  Tab next item  q quit")
+  } else {
+    hints("Enter retype  m move  r resize  z text size  j center  e essential  x cut")
+  }
+
   view_keys(edit app)
   if arrow() is some(step) { app.move_cursor(step) }
   if ui.is_pressed(:char('v')) { app.add_fold(:x) }
   if ui.is_pressed(:char('h')) { app.add_fold(:y) }
   if ui.is_pressed(:char('l')) { app.adjust_folds() }
+  item_keys(edit app)
+  if ui.is_pressed(:char('i')) { app.open_report() }
+  if ui.is_pressed(:char('q')) { ui.quit() }
+}
+
+fn item_keys(edit app: App) {
   if ui.is_pressed(:char('t')) { app.begin_item(:text) }
   if ui.is_pressed(:char('a')) { app.begin_item(:address) }
   if ui.is_pressed(:char('c')) { app.begin_item(:coupon) }
   if ui.is_pressed(:tab) { app.select_next() }
   if ui.is_pressed(:enter) { app.begin_retyping() }
-  if ui.is_pressed(:char('i')) { app.open_report() }
-  if ui.is_pressed(:char('q')) { ui.quit() }
+  if ui.is_pressed(:char('m')) { app.begin_moving() }
+  if ui.is_pressed(:char('r')) { app.begin_resizing() }
+  if ui.is_pressed(:char('z')) { app.next_lettering() }
+  if ui.is_pressed(:char('j')) { app.toggle_centered() }
+  if ui.is_pressed(:char('e')) { app.toggle_essential() }
+  if ui.is_pressed(:char('x')) { app.cut() }
+  if ui.is_pressed(:char('y')) { app.paste() }
+}
+
+fn adjustment(action: Str) -> Point? {
+  hints("Arrows {action} by 10 mm  Shift-arrows by 1 mm")
+  hints("Enter done")
+  arrow()
 }
 
 fn is_done() -> Bool { ui.is_pressed(:enter) or ui.is_pressed(:escape) }
@@ -157,7 +185,6 @@ fn fold_keys(edit app: App, position: Size) {
   if ui.is_pressed(:char('+')) { app.reorder_fold(position, is_later: true) }
   if ui.is_pressed(:char('s')) { app.space_folds_evenly(position) }
   if ui.is_pressed(:char('x')) { app.remove_fold(position) }
-  if is_done() { app.finish() }
 }
 
 fn typing_dialog(edit app: App, kind: Kind) {

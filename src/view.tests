@@ -158,3 +158,52 @@ test "Tab goes to a view that shows the next item" {
   app = app_after(letter_fold + "tinside\rfftcover\r\t")
   expect app.selected == 0 and app.view == View {}
 }
+
+test "an item moves the way that the arrow points, on any face" {
+  before = items_after("hfa\r")[0].area
+  after = items_after("hfa\rm" + right + down + "\r")[0].area
+
+  // This face is the back, and it hangs upside down, so only y runs against the sheet's.
+  expect (after.x.start - before.x.start, after.y.start - before.y.start) == (100, -100)
+}
+
+test "moving an item on the flat sheet keeps it on its own leaf, and the same way up" {
+  app = app_after("hfthello\ro \tm" + down.repeat(20))
+  item = app.leaflet.design.items[0]
+  expect item.area.y.end == 1050 and item.prints_upside_down(app.leaflet.layout)
+}
+
+test "resizing stops at 10 mm and at the edge" {
+  area = items_after("a\rr" + left.repeat(20) + down.repeat(20))[0].area
+  expect area.x.length() == 100 and area.y.end == 2100
+}
+
+test "marking text as essential flags it behind a coupon, and moving it clears the flag" {
+  keys = down.repeat(8) + "c\r tCall us\r"
+  expect app_after(keys).leaflet.flags.is_empty()
+  expect app_after(keys + "e").leaflet.flags.map(flag => flag.problem) == [:behind_coupon]
+  expect app_after(keys + "em" + up.repeat(5)).leaflet.flags.is_empty()
+}
+
+test "text can be larger and centered" {
+  item = items_after("tHello\rzj")[0]
+  expect item.lettering is :heading and item.is_centered
+}
+
+test "a pasted item is upright in the view where it's pasted" {
+  app = app_after("h" + up + "thello\rxfy")
+  [item] = app.leaflet.design.items else panic("there's one item")
+  expect item.view == View { stage: 1 } and item.prints_upside_down(app.leaflet.layout)
+  expect app.leaflet.flags.is_empty()
+}
+
+test "the keys for an item say so if there isn't one" {
+  expect screen_after(each("m", "r", "z", "j", "e", "x", "\r")).contains("Point at an item first")
+}
+
+test "nothing can be placed on a sliver that peeks out" {
+  on_sliver = "tone\rx" + "vl" + left + "\rf" + right.repeat(20)
+  expect items_after(on_sliver + "y").size == 1
+  narrower = "tone\rx" + "vl" + left + shift_right.repeat(8) + "\rf" + right.repeat(20)
+  expect screen_after(narrower + each("y", "t")).contains("Too little of this panel")
+}

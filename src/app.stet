@@ -22,6 +22,9 @@ pub type Mode =
   | resizing(Size)
   | reading_report
 
+// A design, and the view that it was being edited in.
+data Version { design: Frozen<Design>, view: View }
+
 pub type App {
   pub readonly leaflet: Frozen<Leaflet>,
   pub readonly view: View = View {},
@@ -31,6 +34,10 @@ pub type App {
   pub readonly selected: Size? = none,
   pub readonly mode: Mode = :browsing,
   clipboard: Item? = none,
+  past: List<Version> = [],
+  future: List<Version> = [],
+  // All the steps of one move or resize are undone together.
+  is_mid_adjustment: Bool = false,
   // The text that's being typed.
   pub draft: Text = "",
   // What happened at the last key, if that needs saying.
@@ -99,12 +106,37 @@ pub fn App.close_fold(edit self) {
 
 pub fn App.open_report(edit self) { @mode = :reading_report }
 
-pub fn App.finish(edit self) { @mode = :browsing }
+pub fn App.finish(edit self) {
+  @mode = :browsing
+  @is_mid_adjustment = false
+}
 
 pub fn App.say(edit self, notice: Str) { @notice = notice }
 
+// Every edit goes through here, so that it can be undone.
 fn App.change(edit self, take design: Design) {
-  view = View { ..@view, stage: min(@view.stage, design.folds.size) }
+  if design == @leaflet.design { return }
+  if not @is_mid_adjustment { @past.push(@version()) }
+  @is_mid_adjustment = @mode is :moving(_) | :resizing(_)
+  @future.clear()
+  @adopt(design, View { ..@view, stage: min(@view.stage, design.folds.size) })
+}
+
+fn App.adopt(edit self, take design: Design, view: View) {
   @leaflet = Frozen.of(Leaflet(design))
   @look(view)
+}
+
+fn App.version(self) -> Version { Version { design: Frozen.of(@leaflet.design), view: @view } }
+
+pub fn App.undo(edit self) {
+  earlier = @past.pop() else return @say("There's nothing to undo.")
+  @future.push(@version())
+  @adopt(earlier.design.value, earlier.view)
+}
+
+pub fn App.redo(edit self) {
+  later = @future.pop() else return @say("There's nothing to redo.")
+  @past.push(@version())
+  @adopt(later.design.value, later.view)
 }

@@ -136,7 +136,7 @@ fn view_keys(edit app: App) {
 fn browsing_keys(edit app: App) {
   hints("o open  f fold  Space turn over  v,h add fold line  l adjust lines  i report")
   if app.selected is none {
-    hints("t text  a address  c coupon  y paste  Tab next item  q quit")
+    hints("t text  a address  c coupon  y paste  Tab next item  u undo  q quit")
   } else {
     hints("Enter retype  m move  r resize  z text size  j center  e essential  x cut")
   }
@@ -147,6 +147,8 @@ fn browsing_keys(edit app: App) {
   if ui.is_pressed(:char('h')) { app.add_fold(:y) }
   if ui.is_pressed(:char('l')) { app.adjust_folds() }
   item_keys(edit app)
+  if ui.is_pressed(:char('u')) { app.undo() }
+  if ui.is_pressed(:char('U')) { app.redo() }
   if ui.is_pressed(:char('i')) { app.open_report() }
   if ui.is_pressed(:char('q')) { ui.quit() }
 }

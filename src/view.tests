@@ -207,3 +207,84 @@ test "nothing can be placed on a sliver that peeks out" {
   narrower = "tone\rx" + "vl" + left + shift_right.repeat(8) + "\rf" + right.repeat(20)
   expect screen_after(narrower + each("y", "t")).contains("Too little of this panel")
 }
+
+test "a whole move is undone at once, and can be redone" {
+  keys = "a\rm" + right.repeat(3) + "\r"
+  expect items_after(keys + "u") == items_after("a\r")
+  expect items_after(keys + "uuUU") == items_after(keys)
+  expect screen_after(keys + "uuu").contains("nothing to undo")
+  expect screen_after(keys + "ueU").contains("nothing to redo")
+}
+
+// Each is a few keys that get somewhere, since keys that are wholly random rarely do.
+const gestures: List<Text> = [
+  "v",
+  "h",
+  "f",
+  "f",
+  "o",
+  " ",
+  "l",
+  "d",
+  "-",
+  "+",
+  "s",
+  "x",
+  "y",
+  "m",
+  "r",
+  "z",
+  "j",
+  "e",
+  "u",
+  "U",
+  "i",
+  "\t",
+  "\r",
+  "\r",
+  "\rq",
+  "tsome words\r",
+  "aJo\nHigh St\r",
+  "c\r",
+  shift_right,
+  up,
+  down,
+  left,
+  right,
+  up.repeat(5),
+  down.repeat(5),
+  left.repeat(5),
+  right.repeat(5),
+]
+
+type Extent = Int where 1 <= it <= 120
+
+test "whatever is typed, it draws, keeps text upright, and can undo it all" (
+  choices: List<u8>,
+  columns: Extent,
+  rows: Extent,
+) {
+  var app = App(Design()), session = ui.Session.new((columns, rows / 3 + 1))
+  for choice in choices.first_items(40) {
+    session.send_keys(gestures[Int(choice) % gestures.size], uses_alt: false)
+    _ = render(edit session, edit app)
+
+    // Unless it's flagged as hidden, all of an item's text is the same way up in its own view.
+    (items, layout) = (app.leaflet.design.items, app.leaflet.layout)
+    for position, item in items {
+      if app.leaflet.flags.any(flag => flag.item == position and flag.problem is :hidden) {
+        continue
+      }
+
+      for patch in layout.scene(item.view).patches {
+        if patch.side_up() == item.side and patch.area.overlaps(item.text_area()) {
+          expect patch.is_upside_down() == item.prints_upside_down(layout)
+        }
+      }
+    }
+  }
+
+  app.finish()
+  for _ in 0..1000 { app.undo() }
+  expect app.leaflet.design == Design()
+}

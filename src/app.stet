@@ -9,6 +9,7 @@ import ./items { Item, Kind, Lettering }
 import ./leaflet { Leaflet }
 import ./panels { Face }
 import ./scene { Scene, View }
+import ./sheet { Sheet }
 import ./typeset { typeset }
 
 // What the keys work on.
@@ -20,6 +21,8 @@ pub type Mode =
   | typing(Size?, Item)
   | moving(Size)
   | resizing(Size)
+  | choosing_sheet(Sheet)
+  | reading_help
   | reading_report
 
 // A design, and the view that it was being edited in.
@@ -103,6 +106,15 @@ pub fn App.close_fold(edit self) {
   if @view.stage == @leaflet.design.folds.size { return @say("It's already closed.") }
   @look(View { ..@view, stage: @view.stage + 1 })
 }
+
+pub fn App.offer_sheet(edit self, sheet: Sheet) { @mode = :choosing_sheet(sheet) }
+
+pub fn App.use_sheet(edit self, sheet: Sheet) {
+  @finish()
+  @change(@leaflet.design.on_sheet(sheet))
+}
+
+pub fn App.open_help(edit self) { @mode = :reading_help }
 
 pub fn App.open_report(edit self) { @mode = :reading_report }
 

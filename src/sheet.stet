@@ -23,6 +23,10 @@ pub fn Side.other(self) -> Side {
 
 pub data Sheet { paper: Paper = :a4, orientation: Orientation = :landscape }
 
+pub fn all_sheets() -> List<Sheet> {
+  Paper.all.flat_map(paper => Orientation.all.map(orientation => Sheet { paper, orientation }))
+}
+
 pub fn Sheet.length(self, axis: Axis) -> Int {
   if (axis is :x) == (@orientation is :landscape) { @paper.long } else { @paper.short }
 }

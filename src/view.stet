@@ -6,6 +6,7 @@ import ./geometry { Point, in_mm, mm }
 import ./items { Kind }
 import ./picture
 import ./report
+import ./sheet { Sheet, all_sheets }
 
 const sidebar_width = 31
 
@@ -31,6 +32,8 @@ pub fn show(edit app: App) {
     :resizing(position) => if adjustment("move its bottom right corner") is some(step) {
       app.resize_item(position, step)
     }
+    :choosing_sheet(offered) => sheet_dialog(edit app, offered)
+    :reading_help => help_dialog(edit app)
     :reading_report => report_dialog(edit app)
   }
 
@@ -105,12 +108,16 @@ fn status_line(app: App) {
   )
 }
 
+fn key_run(key: Str) -> tui.Run {
+  tui.Run { text: key, style: Style { color: :cyan, bold: true } }
+}
+
 // Two spaces separate the hints, and each begins with its key.
 fn hints(line: Str) {
   var runs = List<tui.Run>()
   for hint in line.split_text("  ") {
     (key, action) = hint.cut(' ')
-    runs.push(tui.Run { text: key, style: Style { color: :cyan, bold: true } })
+    runs.push(key_run(key))
     runs.push(tui.Run { text: " {action else ""}  " })
   }
 
@@ -134,9 +141,9 @@ fn view_keys(edit app: App) {
 }
 
 fn browsing_keys(edit app: App) {
-  hints("o open  f fold  Space turn over  v,h add fold line  l adjust lines  i report")
+  hints("o open  f fold  Space turn over  v,h add fold line  l adjust lines  ? help")
   if app.selected is none {
-    hints("t text  a address  c coupon  y paste  Tab next item  u undo  q quit")
+    hints("t text  a address  c coupon  y paste  Tab next  u undo  i report  q quit")
   } else {
     hints("Enter retype  m move  r resize  z text size  j center  e essential  x cut")
   }
@@ -149,6 +156,8 @@ fn browsing_keys(edit app: App) {
   item_keys(edit app)
   if ui.is_pressed(:char('u')) { app.undo() }
   if ui.is_pressed(:char('U')) { app.redo() }
+  if ui.is_pressed(:char('n')) { app.offer_sheet(app.leaflet.design.sheet) }
+  if ui.is_pressed(:char('?')) { app.open_help() }
   if ui.is_pressed(:char('i')) { app.open_report() }
   if ui.is_pressed(:char('q')) { ui.quit() }
 }
@@ -194,5 +203,56 @@ fn typing_dialog(edit app: App, kind: Kind) {
     if ui.text_input("draft", edit app.draft, max_rows: 10) { app.accept_draft() }
     hints("Enter done  Ctrl-J new line  Esc cancel")
     if ui.is_pressed(:escape) { app.finish() }
+  })
+}
+
+fn sheet_dialog(edit app: App, offered: Sheet) {
+  sheets = all_sheets()
+  ui.dialog("sheet", "Paper", height: :fixed(sheets.size + 3), () => {
+    before = sheets.find(offered) else panic("every sheet is listed")
+    after = ui.list("sheets", sheets.size, before, position => {
+      each = sheets[position]
+      ui.label("{each.title().pad_end(20)}{in_mm(each.length(:x))} × {in_mm(each.length(:y))} mm")
+    })
+
+    if after != before { app.offer_sheet(sheets[after]) }
+
+    hints("Enter stretch the design to fit  Esc cancel")
+    if ui.is_pressed(:enter) { app.use_sheet(sheets[after]) }
+    if ui.is_pressed(:escape) { app.finish() }
+  })
+}
+
+const help = [
+  ("Arrows", "Move the cursor by 10 mm, or by 1 mm with Shift"),
+  ("v h", "Add a vertical or horizontal fold line at the cursor"),
+  ("l", "Adjust the lines: their places, order and directions"),
+  ("f o", "Make the next fold, or open the last one"),
+  ("Space", "Turn it over"),
+  ("t a c", "Place text, an address area or a tear-off coupon"),
+  ("Tab", "Go to the next item"),
+  ("Enter", "Retype the item's text"),
+  ("m r", "Move or resize the item"),
+  ("z j", "Change the size of its text, or center it"),
+  ("e", "Mark it as essential, or not"),
+  ("x y", "Cut it, and paste it in any view"),
+  ("u U", "Undo and redo"),
+  ("n", "Choose the paper"),
+  ("i", "Read the report: flags, trimming and each stage"),
+  ("q", "Quit"),
+]
+
+fn help_dialog(edit app: App) {
+  ui.dialog("help", "Keys", width: :fixed(68), () => {
+    for (keys, action) in help {
+      ui.styled_text([key_run(keys.pad_end(8)), tui.Run { text: action }])
+    }
+
+    ui.text("F is the front of the sheet and B is the back. B2 is behind F2.", style: Style {
+      dim: true,
+    })
+
+    hints("Enter close")
+    if is_done() { app.finish() }
   })
 }

@@ -239,6 +239,8 @@ const gestures: List<Text> = [
   "u",
   "U",
   "i",
+  "?",
+  "n",
   "\t",
   "\r",
   "\r",
@@ -287,4 +289,15 @@ test "whatever is typed, it draws, keeps text upright, and can undo it all" (
   app.finish()
   for _ in 0..1000 { app.undo() }
   expect app.leaflet.design == Design()
+}
+
+test "the paper can be changed, and the folds stretch with it" {
+  keys = letter_fold + "n" + down.repeat(4)
+  expect screen_after(keys + "\r").contains("Letter landscape")
+  expect folds_after(keys + "\r") == "1. right over, at 186.2 mm; 2. left over, at 93.1 mm"
+  expect app_after(keys + escape).leaflet.design == app_after(letter_fold).leaflet.design
+}
+
+test "all of the help fits a small terminal" {
+  expect screen_after("?").contains("Move the cursor") and screen_after("?").contains("Enter close")
 }

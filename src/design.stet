@@ -1,4 +1,5 @@
 // All that the user has chosen: the sheet, its folds in order, and the items on it.
+import json { Json }
 import ./folding { Fold }
 import ./geometry { Rect, Span }
 import ./items { Item }
@@ -14,6 +15,7 @@ pub type Design {
   claim @items.all(item => is_area_on(@sheet, item.area) and item.view.stage <= @folds.size)
 
 pub Design is Equal
+pub Design is Json { is_saved = true }
 
 pub fn is_line_on(sheet: Sheet, fold: Fold) -> Bool { 0 < fold.at < sheet.length(fold.axis) }
 

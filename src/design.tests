@@ -38,3 +38,7 @@ test "on another sheet, thirds are still thirds and a coupon still fills its cor
 test "any design fits any sheet" (design: Design, sheet: Sheet) {
   expect design.on_sheet(sheet).items.size == design.items.size
 }
+
+test "a saved design reads back the same" (design: Design) {
+  expect json.decode_saved<Design>(json.pretty(json.encode(design))) == design
+}

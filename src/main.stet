@@ -1,8 +1,9 @@
-// leaflet
+// leaflet FOLDER
 //
-// Lays out a folded leaflet on the terminal.
+// Lays out a folded leaflet on the terminal, and keeps it in FOLDER.
 import cli
 import io
+import json
 import screen_io { ScreenIo }
 import terminal
 import extra/term_ui as ui
@@ -10,17 +11,87 @@ import ./app { App }
 import ./design { Design }
 import ./view
 
-// Lays out a folded leaflet.
-data Options is cli.Cli {}
+// Lays out a folded leaflet. The design is saved in FOLDER as it changes. Press ? for the keys.
+data Options { folder: cli.File }
+
+Options is cli.Cli { folder as "FOLDER" }
 
 // How long the program has to finish after a signal such as SIGTERM.
 const time_to_stop = 5s
 
+const save_delay = 250ms
+
+type Failure { message: LogLine }
+
+// `saved` is the design that the folder holds.
+type State { app: App, saved: Frozen<Design>, is_save_failing: Bool = false }
+
+fn State.has_changes(self) -> Bool { @app.leaflet.design != @saved.value }
+
+fn design_file(folder: Path) -> Path { "{folder}/design.json" }
+
+fn load(folder: Path) -> Design {
+  bytes = io.read(design_file(folder)) catch e {
+    if e.reason is :missing { return Design() }
+    fail Failure { message: "can't read the design: {e}" }
+  }
+
+  json.decode_saved<Design>(bytes) catch e {
+    fail Failure { message: "design.json isn't a valid design, so it's left alone: {e}" }
+  }
+}
+
+fn save(folder: Path, edit state: State) {
+  design = state.app.leaflet.design
+  io.save(design_file(folder), json.pretty(json.encode(design)) + "\n")
+  state.saved = Frozen.of(design)
+}
+
+// Editing goes on after a failure, and the save is tried again until it works.
+fn autosave(folder: Path, edit state: State) {
+  if not (state.has_changes() and ui.every("save", save_delay)) { return }
+
+  save(folder, edit state) catch e {
+    state.is_save_failing = true
+    return state.app.say("Not saved: {e}")
+  }
+
+  if replace(edit state.is_save_failing, false) { state.app.say("Saved.") }
+}
+
+// Two copies of the program would each save over the other's work.
+fn claim_folder(folder: Path) -> io.Lock {
+  io.make_folders(folder) catch e { fail Failure { message: "can't make the folder: {e}" } }
+  io.lock("{folder}/", 0s) catch e {
+    if e.reason is :busy {
+      fail Failure { message: "that leaflet is open in another window" }
+    }
+
+    fail Failure { message: "can't lock the folder: {e}" }
+  }
+}
+
+fn run(folder: Path) -> ui.Ending {
+  _lock = claim_folder(folder)
+  design = load(folder)
+  var state = State { app: App(design), saved: Frozen.of(design) }
+
+  outcome = edit_on_screen(folder, edit state) catch e {
+    save_at_exit(folder, edit state)
+    fail Failure { message: "can't use the terminal: {e}" }
+  }
+
+  save_at_exit(folder, edit state)
+  outcome
+}
+
 // Takes over the terminal, runs the view until it ends, and then puts the terminal back.
-fn run_on_screen(edit app: App) -> ui.Ending {
+fn edit_on_screen(folder: Path, edit state: State) -> ui.Ending {
   (ending, received) = terminal.full_screen(time_to_stop, screen => with ScreenIo = screen.io() {
-    ui.run(edit app, (edit draft, edit provider) => with ui.View = edit provider {
-      view.show(edit draft)
+    options = ui.Options { uses_mouse: false, uses_alt: false }
+    ui.run(edit state, options, (edit draft, edit provider) => with ui.View = edit provider {
+      view.show(edit draft.app)
+      autosave(folder, edit draft)
     })
   })
 
@@ -29,14 +100,20 @@ fn run_on_screen(edit app: App) -> ui.Ending {
   ending
 }
 
+fn save_at_exit(folder: Path, edit state: State) {
+  if not state.has_changes() { return }
+  save(folder, edit state) catch e {
+    Console.print(json.encode(state.app.leaflet.design))
+    fail Failure { message: "can't save the design, so it's printed above: {e}" }
+  }
+}
+
 fn main() -> u8 {
-  _ = cli.read<Options>("leaflet") catch e { return cli.report(e) }
-  var app = App(Design())
-  ending = run_on_screen(edit app) catch e {
-    return io.report(1, "leaflet: can't use the terminal: {e}")
+  options = cli.read<Options>("leaflet") catch e { return cli.report(e) }
+  ending = run(options.folder.path()) catch failure {
+    return io.report(1, "leaflet: {failure.message}")
   }
 
-  // Save the user's work however it ended, but act on what they chose only after a quit.
   match ending {
     :quit => 0
     :interrupted => 130  // as a shell reports Ctrl-C

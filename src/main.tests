@@ -1,38 +1,121 @@
-// These tests run the real main on a fake terminal. Time is simulated, so waiting takes no time.
-import sockets { FakeSignals }
-import system { FakeEnv, FakeLog, FakeStdin, FakeStdout }
-import unix { FakeTerminal }
-
-with Env = FakeEnv.new(),
-  Log = FakeLog.new(),
-  Signals = FakeSignals.new(),
-  Stdin = FakeStdin { input: [], stays_open: true },
-  Stdout, Console = FakeStdout.new(),
-  Terminal = FakeTerminal.new()
-
-test "q quits, and the terminal is put back" {
-  // If the q were lost, the program would rightly keep running.
-  run_as_written()
-  Stdin.after(1s, "v")
-  Stdin.after(2s, "q")
-  expect main() == 0 and Terminal.mode is :normal
-  expect Stdout.out.contains("Flat, front")
+// These tests run the real main on a simulated machine.
+import tasks
+import extra/tui
+import server/scenarios {
+  HostProcess, becomes_true, main_host, read_file, run_command, start_command, write_file,
 }
 
-test "Ctrl-C isn't a success" {
-  run_as_written()
-  Stdin.after(1s, "\x03")
-  expect main() == 130
+fn screen(editor: HostProcess) -> Text {
+  var pane = tui.Pane.new(80, 24, 0)
+  _ = pane.push(editor.terminal_output().bytes)
+  pane.frame(0).text()
 }
 
-test "the terminal is put back after SIGTERM" {
-  run_as_written()  // If the signal were lost, the program would rightly keep running.
-  Signals.after(1s, :term)
-  _ = main()
-  expect Terminal.mode is :normal and Signals.exit_signal == :term
+// Types the keys, and waits for the screen to show the text.
+fn press(editor: HostProcess, keys: Str, expected: Str) {
+  editor.type_text(keys)
+  expect becomes_true(2s, () => screen(editor).contains(expected))
 }
 
-test "it says so if there's no terminal" {
-  Terminal.attached = false
-  expect main() == 1 and Log.lines.any(line => line.contains("can't use the terminal"))
+fn open_editor() -> HostProcess {
+  editor = start_command("mailer", has_terminal: true)
+  press(editor, "", "Flat, front")
+  editor
+}
+
+fn saved_fold_count() -> Int? {
+  json.decode_saved<Design>(try read_file("mailer/design.json")).folds.size catch _ {
+    panic("it's damaged")
+  }
+}
+
+test "the design is saved on quitting, and is there the next time" with scenarios {
+  scenarios.run(main, autostart: false, () => {
+    first = open_editor()
+    first.type_text("vtHello\rq")
+    expect first.wait_for_exit(2s) == 0
+
+    second = open_editor()
+    press(second, "\t", "Text \"Hello\"")
+    expect screen(second).contains("1. left over, at 148.5 mm")
+  })
+}
+
+test "it's saved after Ctrl-C or SIGTERM too" with scenarios {
+  scenarios.run(main, autostart: false, () => {
+    first = open_editor()
+    first.type_text("v\x03")
+    expect first.wait_for_exit(2s) == 130 and saved_fold_count() == 1
+
+    second = open_editor()
+    press(second, "h", "Fold 2 is added")
+    second.signal(:term)
+    expect second.wait_for_exit(6s) is not none and saved_fold_count() == 2
+  })
+}
+
+test "a power cut loses no more than the last moment's work" with scenarios {
+  scenarios.run(main, autostart: false, () => {
+    editor = open_editor()
+    editor.type_text("v")
+    _ = tasks.sleep(1s)
+    editor.type_text("h")
+    _ = tasks.sleep(each(0ms, 250ms, 251ms, 260ms))
+    scenarios.power_loss()
+    expect saved_fold_count() is some(1 | 2)
+  })
+}
+
+test "a second copy can't open the same leaflet" with scenarios {
+  scenarios.run(main, autostart: false, () => {
+    first = open_editor()
+    second = start_command("mailer", has_terminal: true)
+    press(second, "", "open in another window")
+    expect second.wait_for_exit(2s) == 1
+    press(first, "v", "Fold 1 is added")
+  })
+}
+
+test "a file that isn't a valid design is left alone" with scenarios {
+  scenarios.run(main, autostart: false, () => {
+    item = `"kind":"text","side":"front","area":{"x":{"start":0,"end":10},"y":{"start":0,"end":10}}`
+    damaged = each(
+      "shopping list",
+      `{"name":"another program's file"}`,
+      `{"folds":[{"axis":"x","at":9999,"flap":"first","way":"over"}]}`,
+      `{"items":[{` + item + `,"view":{"stage":1}}]}`,
+      `{"items":[{` + item.replace("10", "9223372036854775807") + `,"view":{}}]}`,
+    )
+    write_file("mailer/design.json", damaged)
+    editor = start_command("mailer", has_terminal: true)
+    press(editor, "vq", "isn't a valid design")
+    expect editor.wait_for_exit(2s) == 1 and read_file("mailer/design.json") == damaged
+  })
+}
+
+test "on a full disk it says so, and tries again" with scenarios {
+  scenarios.run(main, autostart: false, () => {
+    editor = open_editor()
+    main_host().edit_disk(disk => disk.free_bytes = 0)
+    press(editor, "v", "Not saved")
+    main_host().edit_disk(disk => disk.free_bytes = 1_000_000)
+    press(editor, "", "Saved.")
+    expect saved_fold_count() == 1
+  })
+}
+
+test "a design that can't be saved is printed at the end" with scenarios {
+  scenarios.run(main, autostart: false, () => {
+    editor = open_editor()
+    main_host().edit_disk(disk => disk.free_bytes = 0)
+    editor.type_text("vq")
+    expect editor.wait_for_exit(2s) == 1 and editor.terminal_output().contains(`"at":1485`)
+  })
+}
+
+test "it says so if there's no terminal" with scenarios {
+  scenarios.run(main, autostart: false, () => {
+    result = run_command("mailer")
+    expect result.exit_code == 1 and result.stderr.contains("can't use the terminal")
+  })
 }

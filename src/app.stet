@@ -8,6 +8,7 @@ import ./geometry { Axis, Point, Rect, Span, mm }
 import ./items { Item, Kind, Lettering }
 import ./leaflet { Leaflet }
 import ./panels { Face }
+import ./report
 import ./scene { Scene, View }
 import ./sheet { Sheet }
 import ./typeset { typeset }
@@ -22,6 +23,7 @@ pub type Mode =
   | moving(Size)
   | resizing(Size)
   | choosing_sheet(Sheet)
+  | confirming_print
   | reading_help
   | reading_report
 
@@ -37,6 +39,7 @@ pub type App {
   pub readonly selected: Size? = none,
   pub readonly mode: Mode = :browsing,
   clipboard: Item? = none,
+  is_print_due: Bool = false,
   past: List<Version> = [],
   future: List<Version> = [],
   // All the steps of one move or resize are undone together.
@@ -113,6 +116,23 @@ pub fn App.use_sheet(edit self, sheet: Sheet) {
   @finish()
   @change(@leaflet.design.on_sheet(sheet))
 }
+
+// If anything is flagged, the user has to see that first.
+pub fn App.ask_to_print(edit self) {
+  if report.warnings(@leaflet.value).is_empty() {
+    @confirm_print()
+  } else {
+    @mode = :confirming_print
+  }
+}
+
+pub fn App.confirm_print(edit self) {
+  @finish()
+  @is_print_due = true
+}
+
+// Returns true once for each print that was asked for. The caller writes the file.
+pub fn App.take_print_request(edit self) -> Bool { replace(edit @is_print_due, false) }
 
 pub fn App.open_help(edit self) { @mode = :reading_help }
 

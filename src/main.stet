@@ -9,6 +9,7 @@ import terminal
 import extra/term_ui as ui
 import ./app { App }
 import ./design { Design }
+import ./printing
 import ./view
 
 // Lays out a folded leaflet. The design is saved in FOLDER as it changes. Press ? for the keys.
@@ -59,6 +60,14 @@ fn autosave(folder: Path, edit state: State) {
   if replace(edit state.is_save_failing, false) { state.app.say("Saved.") }
 }
 
+fn save_print(folder: Path, edit app: App) {
+  contents = printing.pdf(app.leaflet.design.items, app.leaflet.layout)
+  io.save("{folder}/print.pdf", contents) catch e { return app.say("The print isn't saved: {e}") }
+
+  edge = printing.flip_edge(app.leaflet.design.sheet)
+  app.say("Saved print.pdf. Print it at actual size, two-sided, flipped on the {edge} edge.")
+}
+
 // Two copies of the program would each save over the other's work.
 fn claim_folder(folder: Path) -> io.Lock {
   io.make_folders(folder) catch e { fail Failure { message: "can't make the folder: {e}" } }
@@ -92,6 +101,7 @@ fn edit_on_screen(folder: Path, edit state: State) -> ui.Ending {
     ui.run(edit state, options, (edit draft, edit provider) => with ui.View = edit provider {
       view.show(edit draft.app)
       autosave(folder, edit draft)
+      if draft.app.take_print_request() { save_print(folder, edit draft.app) }
     })
   })
 

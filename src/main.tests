@@ -119,3 +119,27 @@ test "it says so if there's no terminal" with scenarios {
     expect result.exit_code == 1 and result.stderr.contains("can't use the terminal")
   })
 }
+
+test "p saves the print, but asks first if anything is flagged" with scenarios {
+  scenarios.run(main, autostart: false, () => {
+    editor = open_editor()
+    press(editor, "tHello\rp", "flipped on the short edge")
+    first = read_file("mailer/print.pdf") else panic("there's no print")
+    expect first.starts_with("%PDF") and first.contains("(Hello)")
+
+    press(editor, "tAgain\rp", "prints over another item")
+    press(editor, "n", "Text \"Again\": ")
+    expect read_file("mailer/print.pdf") == first
+
+    press(editor, "py", "Saved print.pdf")
+    expect read_file("mailer/print.pdf") is some(second) and second.contains("(Again)")
+  })
+}
+
+test "it says so if the print can't be saved" with scenarios {
+  scenarios.run(main, autostart: false, () => {
+    editor = open_editor()
+    main_host().edit_disk(disk => disk.free_bytes = 0)
+    press(editor, "p", "The print isn't saved")
+  })
+}

@@ -33,6 +33,7 @@ pub fn show(edit app: App) {
       app.resize_item(position, step)
     }
     :choosing_sheet(offered) => sheet_dialog(edit app, offered)
+    :confirming_print => print_dialog(edit app)
     :reading_help => help_dialog(edit app)
     :reading_report => report_dialog(edit app)
   }
@@ -143,7 +144,7 @@ fn view_keys(edit app: App) {
 fn browsing_keys(edit app: App) {
   hints("o open  f fold  Space turn over  v,h add fold line  l adjust lines  ? help")
   if app.selected is none {
-    hints("t text  a address  c coupon  y paste  Tab next  u undo  i report  q quit")
+    hints("t text  a address  c coupon  Tab next item  u undo  i report  p print  q quit")
   } else {
     hints("Enter retype  m move  r resize  z text size  j center  e essential  x cut")
   }
@@ -158,6 +159,7 @@ fn browsing_keys(edit app: App) {
   if ui.is_pressed(:char('U')) { app.redo() }
   if ui.is_pressed(:char('n')) { app.offer_sheet(app.leaflet.design.sheet) }
   if ui.is_pressed(:char('?')) { app.open_help() }
+  if ui.is_pressed(:char('p')) { app.ask_to_print() }
   if ui.is_pressed(:char('i')) { app.open_report() }
   if ui.is_pressed(:char('q')) { ui.quit() }
 }
@@ -223,6 +225,18 @@ fn sheet_dialog(edit app: App, offered: Sheet) {
   })
 }
 
+fn print_dialog(edit app: App) {
+  ui.dialog("print", "Save it for printing, despite these flags?", width: :fixed(68), () => {
+    hints("y save it anyway  Esc go back")
+    for warning in report.warnings(app.leaflet.value) {
+      ui.text("! {warning}", style: Style { color: :red })
+    }
+
+    if ui.is_pressed(:char('y')) { app.confirm_print() }
+    if ui.is_pressed(:escape) or ui.is_pressed(:char('n')) { app.finish() }
+  })
+}
+
 const help = [
   ("Arrows", "Move the cursor by 10 mm, or by 1 mm with Shift"),
   ("v h", "Add a vertical or horizontal fold line at the cursor"),
@@ -239,7 +253,8 @@ const help = [
   ("u U", "Undo and redo"),
   ("n", "Choose the paper"),
   ("i", "Read the report: flags, trimming and each stage"),
-  ("q", "Quit"),
+  ("p", "Save the two flat sides as a PDF, for printing"),
+  ("q", "Quit. The design is saved as you go"),
 ]
 
 fn help_dialog(edit app: App) {

@@ -240,6 +240,7 @@ const gestures: List<Text> = [
   "U",
   "i",
   "?",
+  "p",
   "n",
   "\t",
   "\r",

@@ -54,6 +54,7 @@ pub fn draw(edit frame: Frame, app: App) {
     cells = zoom.cells(leaf.on_table())
     fill(edit frame, cells, " ", ink(leaf.side_up(), black))
     draw_border(edit frame, cells, "─", "│", ink(leaf.side_up(), gray))
+    shade_coupon_backs(edit frame, zoom, leaf, app)
     draw_lines(edit frame, zoom, leaf, app)
     draw_names(edit frame, zoom, leaf, app)
     for position, item in app.leaflet.design.items {
@@ -174,6 +175,19 @@ fn item_cells(zoom: Zoom, leaf: Leaf, item: Item, interior: Rect) -> Rect {
     max(outer.y.length() - 1, 1),
   )
   if leaf.area.inset(-folding.reach).contains(item.area) { cells.fitted(interior) } else { cells }
+}
+
+// Shows where not to put anything essential.
+fn shade_coupon_backs(edit frame: Frame, zoom: Zoom, leaf: Leaf, app: App) {
+  interior = zoom.cells(leaf.on_table()).inset(1)
+  if interior.is_empty() { return }
+
+  for item in app.leaflet.design.items {
+    if item.kind is :coupon and item.side != leaf.side_up() and item.area.overlaps(leaf.area) {
+      cells = item_cells(zoom, leaf, item, interior).common(interior)
+      fill(edit frame, cells, "░", ink(leaf.side_up(), tint(:coupon)))
+    }
+  }
 }
 
 fn draw_item(edit frame: Frame, zoom: Zoom, leaf: Leaf, app: App, position: Size) {

@@ -20,10 +20,15 @@ pub fn show(edit app: App) {
   title_bar(app)
   ui.with_size((columns, _) => ui.row(height: :fill, gap: 1, () => {
     ui.canvas((edit frame) => picture.draw(edit frame, app))
-    if columns >= 2 * sidebar_width { ui.column(width: :fixed(sidebar_width), () => findings(app)) }
+    if columns >= 2 * sidebar_width { sidebar(app) }
   }))
 
   status_line(app)
+  ui.column(height: :fixed(2), () => keys(edit app))
+}
+
+// Shows the hints or the dialog for the current mode, and handles its keys.
+fn keys(edit app: App) {
   match app.mode {
     :browsing => browsing_keys(edit app)
     :adjusting_fold(position) => fold_keys(edit app, position)
@@ -52,6 +57,19 @@ fn title_bar(app: App) {
 }
 
 fn heading(title: Str) { ui.label(title, style: Style { color: :cyan, bold: true }) }
+
+fn sidebar(app: App) {
+  ui.column(width: :fixed(sidebar_width), () => {
+    findings(app)
+
+    // The picture often has too few cells for all of an item's text.
+    if app.selected is some(position) {
+      item = app.leaflet.design.items[position]
+      heading(item.kind.title)
+      ui.text(item.text)
+    }
+  })
+}
 
 fn findings(app: App) {
   heading("Folds")

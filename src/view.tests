@@ -302,3 +302,12 @@ test "the paper can be changed, and the folds stretch with it" {
 test "all of the help fits a small terminal" {
   expect screen_after("?").contains("Move the cursor") and screen_after("?").contains("Enter close")
 }
+
+test "the back of a coupon is shaded" {
+  expect screen_after("c\r ").contains("░░░") and not screen_after("c\r").contains("░")
+}
+
+test "the sidebar has all of the selected text, where the picture has no room for it" {
+  screen = screen_after(letter_fold + "tGentle care for all the family, even on Saturdays\r")
+  expect screen.contains("Saturdays")
+}

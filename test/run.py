@@ -1,0 +1,106 @@
+#!/usr/bin/env python3
+"""Types into the built program on a terminal, and checks the print that it saves."""
+import fcntl
+import json
+import os
+import pty
+import re
+import select
+import signal
+import struct
+import subprocess
+import termios
+import time
+
+UP, DOWN, RIGHT, LEFT = "\x1b[A", "\x1b[B", "\x1b[C", "\x1b[D"
+
+
+def run(folder, steps):
+    """Each step is some keys, and text that the program then has to draw."""
+    terminal, child_end = pty.openpty()
+    fcntl.ioctl(terminal, termios.TIOCSWINSZ, struct.pack("HHHH", 40, 120, 0, 0))
+    child = subprocess.Popen(
+        [os.environ["PROGRAM"], folder], stdin=child_end, stdout=child_end, start_new_session=True
+    )
+    try:
+        for keys, expected in [("", "Flat, front")] + steps + [("q", "\x1b[?1049l")]:
+            os.write(terminal, keys.encode())
+            output, started = b"", time.monotonic()
+            while expected.encode() not in output:
+                assert time.monotonic() - started < 60, f"{keys!r} didn't show {expected!r}"
+                if select.select([terminal], [], [], 0.5)[0]:
+                    output += os.read(terminal, 65536)
+                elif output:
+                    # Only the cells that changed were drawn, so ask for the whole screen.
+                    child.send_signal(signal.SIGWINCH)
+            print(f"{time.monotonic() - started:.2f} s until {expected!r}")
+        assert child.wait(30) == 0
+    finally:
+        child.kill()
+
+
+def printed(folder):
+    """Maps each line of text to its page, its start in mm from the top left, and its direction."""
+    pdf = open(f"{folder}/print.pdf").read()
+    height = float(re.search(r"MediaBox \[0 0 \S+ (\S+)\]", pdf)[1])
+    lines = {}
+    for page, (length, body) in enumerate(re.findall(r"/Length (\d+) >>\nstream\n(.*?)\nendstream", pdf, re.S)):
+        assert int(length) == len(body)
+        for across, up, x, y, text in re.findall(r"Tf (\S+) 0 0 (\S+) (\S+) (\S+) Tm \((.*)\) Tj", body):
+            assert across == up, "the text is mirrored"
+            lines[text] = (page + 1, float(x) * 25.4 / 72, (height - float(y)) * 25.4 / 72, int(up))
+    return lines
+
+
+def letter_fold():
+    """Printers' templates have the flap, the back and the cover in that order on the outside."""
+    folds = RIGHT * 5 + "v" + LEFT * 10 + "v"
+    run("letter", [(folds + "fftcover\r aaddress\r o" + RIGHT * 20 + "tflap\ro" + LEFT * 30 + "tinside\rp", "Saved print.pdf")])
+    thirds = {text: (page, int(x // 99), up) for text, (page, x, _, up) in printed("letter").items()}
+    assert thirds == {"flap": (2, 0, 1), "address": (2, 1, 1), "cover": (2, 2, 1), "inside": (1, 0, 1)}, thirds
+
+
+def greetings_card():
+    """A card that's folded in quarters has its four pages on one side, the inner two upside down."""
+    run("card", [("hf" + "vf" + "tcover\r tback\r ", "Closed, front")])
+    run("card", [("ff" + "o" + LEFT * 30 + "tleft\r" + RIGHT * 30 + "tright\rp", "Saved print.pdf")])
+    quarters = {
+        text: (page, int(x // 148.5), int(y // 105), up)
+        for text, (page, x, y, up) in printed("card").items()
+    }
+    assert quarters == {
+        "right": (2, 0, 0, -1), "left": (2, 1, 0, -1), "back": (2, 0, 1, 1), "cover": (2, 1, 1, 1)
+    }, quarters
+
+
+def largest():
+    """The largest sheet, pleated as finely as it can be both ways, with an item on every face."""
+    def pleats(axis, length):
+        return [
+            {"axis": axis, "at": at, "flap": "first", "way": ["over", "under"][number % 2]}
+            for number, at in enumerate(range(101, length - 100, 101))
+        ]
+
+    folds = pleats("x", 4318) + pleats("y", 2794)
+    items = [
+        {
+            "kind": "coupon" if (x + y) % 7 == 0 else "text", "text": "a", "side": side, "is_essential": True,
+            "area": {"x": {"start": x, "end": x + 101}, "y": {"start": y, "end": y + 101}}, "view": {},
+        }
+        for side in ["front", "back"] for x in range(0, 4200, 101) for y in range(0, 2690, 101)
+    ]
+    os.mkdir("largest")
+    with open("largest/design.json", "w") as file:
+        json.dump({"sheet": {"paper": "tabloid"}, "folds": folds, "items": items}, file)
+    run("largest", [
+        ("z", "18 pt"),
+        ("f", f"Opened {len(folds) - 1} of"),
+        ("i", "Report"),
+        ("\rp", "despite these flags"),
+        ("y", "Saved print.pdf"),
+    ])
+
+
+letter_fold()
+greetings_card()
+largest()

@@ -111,6 +111,8 @@ fn edit_on_screen(folder: Path, edit state: State) -> ui.Ending {
 }
 
 fn save_at_exit(folder: Path, edit state: State) {
+  // Text that was still being typed is kept too.
+  state.app.accept_draft()
   if not state.has_changes() { return }
   save(folder, edit state) catch e {
     Console.print(json.encode(state.app.leaflet.design))

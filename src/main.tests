@@ -143,3 +143,13 @@ test "it says so if the print can't be saved" with scenarios {
     press(editor, "p", "The print isn't saved")
   })
 }
+
+test "half-typed text is kept when the terminal is closed" with scenarios {
+  scenarios.run(main, autostart: false, () => {
+    editor = open_editor()
+    press(editor, "tA long paragraph", "A long paragraph")
+    editor.signal(:hup)
+    expect editor.wait_for_exit(6s) is not none
+    expect read_file("mailer/design.json") is some(saved) and saved.contains("A long paragraph")
+  })
+}

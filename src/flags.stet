@@ -32,6 +32,12 @@ spec fn covers(area: Rect, place: Point) -> Bool {
   area.x.start <= place.x < area.x.end and area.y.start <= place.y < area.y.end
 }
 
+// If two areas have any place in common, they have this one.
+spec fn share_paper(one: Rect, other: Rect) -> Bool {
+  place = Point { x: max(one.x.start, other.x.start), y: max(one.y.start, other.y.start) }
+  covers(one, place) and covers(other, place)
+}
+
 pub fn flags_for(items: [Item], layout: Layout) -> List<Flag> {
   // An essential item is flagged if any of it is on the back of a coupon.
   claim every position, item in items {
@@ -54,7 +60,7 @@ pub fn flags_for(items: [Item], layout: Layout) -> List<Flag> {
       flag.item < items.size and items[flag.item].is_essential and any coupon in items {
         coupon.kind is :coupon
           and coupon.side != items[flag.item].side
-          and coupon.area.overlaps(items[flag.item].area)
+          and share_paper(coupon.area, items[flag.item].area)
       }
     }
   }

@@ -14,6 +14,15 @@ spec fn tiles(strips: [Span], length: Int) -> Bool {
     })
 }
 
+// A strip starts at each crease, and nowhere else but the sheet's edge.
+spec fn is_divided_at(strips: [Span], creases: [Int], length: Int) -> Bool {
+  (every crease in creases {
+    if 0 < crease < length {
+      any strip in strips { strip.start == crease }
+    }
+  }) and (every strip in strips { strip.start == 0 or creases.has(strip.start) })
+}
+
 pub type Panels {
   pub readonly sheet: Sheet,
   pub readonly columns: List<Span>,
@@ -33,6 +42,8 @@ pub fn Face.reverse(self) -> Face { Face { ..self, side: @side.other() } }
 // The creases may be in any order, and may include repeats and the sheet's own edges.
 pub fn Panels.new(sheet: Sheet, x_creases: [Int], y_creases: [Int]) -> Panels {
   claim result.sheet == sheet
+  claim is_divided_at(result.columns, x_creases, sheet.length(:x))
+  claim is_divided_at(result.rows, y_creases, sheet.length(:y))
 
   Panels {
     sheet,
@@ -43,11 +54,20 @@ pub fn Panels.new(sheet: Sheet, x_creases: [Int], y_creases: [Int]) -> Panels {
 
 fn strips_between(creases: [Int], length: Int) -> List<Span> {
   require length > 0
-  claim tiles(result, length)
+  claim tiles(result, length) and is_divided_at(result, creases, length)
   claim result.sum(strip => strip.end - strip.start) == length
 
   var strips = List<Span>(), start = 0
-  for crease in creases.sorted() {
+  in_order = creases.sorted()
+  for done, crease in in_order {
+    invariant start == 0 or in_order[..done].has(start)
+    invariant every strip in strips { strip.start == 0 or creases.has(strip.start) }
+    invariant every earlier in in_order[..done] {
+      if 0 < earlier < length {
+        earlier == start or any strip in strips { strip.start == earlier }
+      }
+    }
+
     invariant 0 <= start < length and strips.sum(strip => strip.end - strip.start) == start
     invariant if strips.is_empty() { start == 0 } else { tiles(strips, start) }
 

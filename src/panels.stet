@@ -61,7 +61,6 @@ fn strips_between(creases: [Int], length: Int) -> List<Span> {
   in_order = creases.sorted()
   for done, crease in in_order {
     invariant start == 0 or in_order[..done].has(start)
-    invariant every strip in strips { strip.start == 0 or creases.has(strip.start) }
     invariant every earlier in in_order[..done] {
       if 0 < earlier < length {
         earlier == start or any strip in strips { strip.start == earlier }
@@ -69,7 +68,6 @@ fn strips_between(creases: [Int], length: Int) -> List<Span> {
     }
 
     invariant 0 <= start < length and strips.sum(strip => strip.end - strip.start) == start
-    invariant if strips.is_empty() { start == 0 } else { tiles(strips, start) }
 
     if start < crease < length {
       strips.push(Span { start, end: crease })

@@ -16,3 +16,30 @@
 4. Anything that I marked essential is flagged if it lies on the back of a coupon.
 5. If I trim what I'm told to, every panel tucks inside its fold.
 6. My work isn't lost, and a file that the program can't read is never overwritten.
+
+## Other rules
+- A fold line runs right across the sheet, vertically or horizontally. A new one is folded last, and
+  snaps to a half, a third or a quarter that's within 5 mm.
+- A line's place is measured from the left or top of the flat front. Its direction, such as "left
+  over", is as it's seen from the front when that fold is made.
+- A fold creases every layer that it crosses, so one fold may make several creases. Paper that passes
+  it by 10 mm or less stays flat. It sticks out, or needs trimming if it's inside the fold.
+- A fold within 10 mm of an edge or another crease, or across a strip that reaches no more than
+  10 mm either side, can't be added. If later edits make one so, it's flagged and isn't made.
+- Paper inside a fold has to stop 2 mm short of the crease. If what's in the way is a crease and not
+  an edge, it can't be cut, so it's flagged. Otherwise the paper's thickness is ignored.
+- A panel counts as seen in a view if more than a tenth of it shows. It's listed as printing upside
+  down if it hangs that way in the first view where the reader sees it. An item that would be upside
+  down at first sight is flagged, and isn't turned.
+- Moving or resizing an item keeps its view, and keeps it on the paper that's flat in that view.
+  Pasting it places it afresh. An item's view is a count of folds, so reordering them keeps a cover's
+  text in the closed view.
+- An address starts out essential, and is flagged unless it shows on the closed leaflet. Only its
+  text prints. A coupon prints with a dashed border, and is flagged unless it reaches an edge.
+- An item grows taller to hold its text where there's room. Lines that still don't fit are flagged,
+  and aren't printed. A character that the font lacks prints as a question mark.
+- Flags don't stop a print, but they're shown first.
+- The paper is A5, A4, A3, Letter, Legal or Tabloid, either way up. Changing it stretches the folds
+  and the items, but not the size of the text.
+- One copy of the program at a time can open a folder. If the design can't be saved at the end, it's
+  printed on the terminal.

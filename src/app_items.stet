@@ -91,9 +91,11 @@ pub fn App.accept_draft(edit self) {
   }
 }
 
-// Pasted text may have tabs, carriage returns, and accents that are apart from their letters.
+// Pasted text may have a byte-order mark, tabs, carriage returns, and accents that are apart from
+// their letters.
 fn tidied(typed: Str) -> Text {
-  unicode.nfc(typed.replace("\r\n", "\n").replace("\r", "\n").replace("\t", " ").trim_end())
+  lines = typed.replace("\r\n", "\n").replace("\r", "\n")
+  unicode.nfc(lines.replace("\u{feff}", "").replace("\t", " ").trim_end())
 }
 
 // An item stays on the paper that's flat in its own view, so that all of it reads upright there.

@@ -50,7 +50,10 @@ fn em_width(text: Str, lettering: Lettering) -> Int {
 // Breaks at spaces, and inside a word only if it's too long for a line of its own.
 fn wrapped(text: Str, lettering: Lettering, width: Int) -> List<Text> {
   var lines = List<Text>()
-  for paragraph in text.trim_end().lines() {
+  if text.trim_end().is_empty() { return lines }
+
+  // `lines()` would drop a byte-order mark, which is flagged as a character that prints wrongly.
+  for paragraph in text.trim_end().split('\n') {
     var line = "", used = 0
     for word in paragraph.split(' ') {
       if not line.is_blank()

@@ -37,3 +37,7 @@ test "no word is lost or changed" (text: Text, width: u8, lettering: Lettering) 
   unbroken = wrapped(text, lettering, Int(width) * 4).join("")
   expect unbroken.words().list().join("") == text.words().list().join("")
 }
+
+test "a byte-order mark is set like any other character" {
+  expect wrapped("\u{feff}", :body, 0) == ["\u{feff}"]
+}

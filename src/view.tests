@@ -151,7 +151,8 @@ test "text can be retyped, canceled or emptied" {
 }
 
 test "pasted text is tidied" {
-  expect items_after("t\x1b[200~cafe\u{301}\tau\rlait\x1b[201~\r")[0].text == "café au\nlait"
+  expect items_after("t\x1b[200~\u{feff}cafe\u{301}\tau\rlait\x1b[201~\r")[0].text
+    == "café au\nlait"
 }
 
 test "Tab goes to a view that shows the next item" {

@@ -1,4 +1,6 @@
+import random
 import ./samples { AnyFold, french_fold, horizontal, letter_fold, parallel_fold, vertical, z_fold }
+import ./slivers { Model, drawn_model }
 
 fn Layout.names(self, faces: [Face]) -> Text { faces.map(face => @panels.name(face)).join(" ") }
 
@@ -125,4 +127,98 @@ test "each view shows what a model of squares does" (grid_folds: List<GridFold>,
   }
 
   expect scene.patches.sum(patch => patch.area.surface()) == scene.outline.surface()
+}
+
+// The model of slivers is exact to a tenth of a millimetre, so it also meets paper that overhangs.
+fn drawn(seed: u64) -> (Model, Layout) {
+  var rng = random.new(seed)
+  model = drawn_model(edit rng)
+  (model, Layout(model.sheet, model.folds))
+}
+
+// In the order that a reader meets them.
+fn views_of(model: Model) -> List<View> {
+  List.filled_by(2 * (model.folds.size + 1), step => {
+    View { stage: model.folds.size - step / 2, is_turned: step % 2 == 1 }
+  })
+}
+
+test "the panels are those between the creases of a model of slivers" (seed: u64) {
+  (model, layout) = drawn(seed)
+  expect layout.unmade_folds == model.unmade_folds
+  expect layout.panels.columns == model.flats(model.folds.size, :x)
+  expect layout.panels.rows == model.flats(model.folds.size, :y)
+}
+
+test "every view shows what a model of slivers does" (seed: u64) {
+  (model, layout) = drawn(seed)
+  for view in views_of(model) {
+    scene = layout.scene(view)
+    sights = model.sights(view, layout.paper)
+    for sight in sights {
+      first = Point { x: sight.area.x.start, y: sight.area.y.start }
+      last = Point { x: sight.area.x.end - 1, y: sight.area.y.end - 1 }
+      for (point, place) in [(first, sight.corner), (last, sight.far_corner)] {
+        patch = scene.patch_at(point) else panic("nothing shows at {point}")
+        expect patch.pose.inverse().apply_to_point(point) == place
+        expect patch.side_up() == sight.side and patch.is_upside_down() == sight.is_upside_down
+      }
+    }
+
+    surface = sights.sum(sight => sight.area.surface())
+    expect scene.outline.surface() == surface
+    expect scene.patches.sum(patch => patch.area.surface()) == surface
+  }
+}
+
+// Returns each face of which more than a tenth shows in the view, and whether it's upside down.
+fn faces_seen(model: Model, view: View, paper: Rect) -> Map<Face, Bool> {
+  (columns, rows) = (model.flats(model.folds.size, :x), model.flats(model.folds.size, :y))
+  var surfaces = Map<Face, Int>(), seen = Map<Face, Bool>()
+  for sight in model.sights(view, paper) {
+    column = columns.count(flat => flat.end <= sight.corner.x)
+    row = rows.count(flat => flat.end <= sight.corner.y)
+    face = Face { side: sight.side, column, row }
+    surfaces.get_or_insert(face, 0) += sight.area.surface()
+    if surfaces[face] * 10 > columns[column].length() * rows[row].length() {
+      seen[face] = sight.is_upside_down
+    }
+  }
+
+  seen
+}
+
+fn in_order(faces: [Face]) -> List<Face> {
+  faces.sorted_by(face => (Int(face.side), face.row, face.column))
+}
+
+test "the faces that are seen, outward or upside down are those of a model of slivers" (seed: u64) {
+  (model, layout) = drawn(seed)
+  var outside = List<Face>(), at_first_sight = Map<Face, Bool>()
+  for view in views_of(model) {
+    seen = faces_seen(model, view, layout.paper)
+    expect layout.faces_in(view) == in_order(seen.keys())
+    if view.stage == model.folds.size { outside.append(in_order(seen.keys())) }
+    for face, is_upside_down in seen { _ = at_first_sight.get_or_insert(face, is_upside_down) }
+  }
+
+  expect layout.outward_faces() == outside
+  expect layout.upside_down_faces()
+    == in_order(at_first_sight.keys().filter(face => at_first_sight[face]))
+  expect layout.panels.faces() == in_order(at_first_sight.keys())
+}
+
+// Without this, the tests above could pass on easy designs alone.
+test "the drawn folds often meet the hard cases" {
+  var unmade = 0, overhanging = 0, trimmed_back = 0, blocked = 0, inverted = 0
+  for seed in 0..200 {
+    (model, layout) = drawn(u64(seed))
+    if not model.unmade_folds.is_empty() { unmade += 1 }
+    if layout.tight_fits.any(fit => fit.tuck.excess > 20) { overhanging += 1 }
+    if layout.paper != model.sheet.area() { trimmed_back += 1 }
+    if layout.tight_fits.any(fit => not fit.tuck.can_be_cut(model.sheet)) { blocked += 1 }
+    if not layout.upside_down_faces().is_empty() { inverted += 1 }
+  }
+
+  expect [unmade, overhanging, trimmed_back, blocked, inverted].all(count => count >= 10)
 }

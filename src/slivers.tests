@@ -1,0 +1,213 @@
+// A plain model of folding, written from NOTES.md, for the tests to share. It calls none of the
+// code that folds, and knows nothing of leaves or poses.
+//
+// It cuts the sheet into slivers a tenth of a millimetre wide, once across and once down, and
+// follows each by itself. A place on the sheet is where two slivers cross.
+import random { Rng }
+import ./folding { Flap, Fold, Way }
+import ./geometry { Axis, Point, Rect, Span }
+import ./scene { View }
+import ./sheet { Sheet, Side, all_sheets }
+
+// Paper that passes a fold by no more than this many slivers stays flat.
+const stiffness = 100
+
+// `swings` has a bit for each fold that has moved the sliver.
+data Sliver { on_table: Int, is_reversed: Bool = false, swings: Int = 0 }
+
+data Stage { x: List<Sliver>, y: List<Sliver> }
+
+pub type Model {
+  pub readonly sheet: Sheet,
+  pub readonly folds: List<Fold> = [],
+  pub readonly unmade_folds: List<Size> = [],
+  stages: List<Stage>,
+}
+
+pub fn Model.new(sheet: Sheet, folds: [Fold]) -> Model {
+  flat = Stage {
+    x: List.filled_by(sheet.length(:x), at => Sliver { on_table: at }),
+    y: List.filled_by(sheet.length(:y), at => Sliver { on_table: at }),
+  }
+
+  var model = Model { sheet, stages: [flat] }
+  for fold in folds { model.add(fold) }
+  model
+}
+
+fn Model.add(edit self, fold: Fold) {
+  position = @folds.size
+  var stage = @stages[position]
+  match folded(@slivers(position, fold.axis), fold, position) {
+    some(slivers) => if fold.axis is :x { stage.x = slivers } else { stage.y = slivers }
+    none => @unmade_folds.push(position)
+  }
+
+  @folds.push(fold)
+  @stages.push(stage)
+}
+
+fn Model.slivers(self, stage: Size, axis: Axis) -> [Sliver] {
+  if axis is :x { @stages[stage].x } else { @stages[stage].y }
+}
+
+// Returns none if the fold can't be made.
+fn folded(slivers: [Sliver], fold: Fold, position: Size) -> List<Sliver>? {
+  hinge = max(slivers[fold.at - 1].on_table, slivers[fold.at].on_table)
+  var moved = List<Sliver>()
+  for flat in slivers.chunks_by(sliver => sliver.is_reversed) {
+    before = flat.count(sliver => sliver.on_table < hinge)
+    after = flat.size - before
+    bends = before > stiffness and after > stiffness
+    if moved.size <= fold.at < moved.size + flat.size and not bends { return none }
+    if before <= stiffness and after <= stiffness { return none }
+
+    for sliver in flat {
+      is_first = if bends { sliver.on_table < hinge } else { before > stiffness }
+      moved.push(
+        if is_first != (fold.flap is :first) {
+          sliver
+        } else {
+          Sliver {
+            on_table: 2 * hinge - 1 - sliver.on_table,
+            is_reversed: not sliver.is_reversed,
+            swings: sliver.swings | (1 << position),
+          }
+        }
+      )
+    }
+  }
+
+  moved
+}
+
+// Returns the parts of the sheet that lie between one crease and the next.
+pub fn Model.flats(self, stage: Size, axis: Axis) -> List<Span> {
+  var start = 0
+  @slivers(stage, axis).chunks_by(sliver => sliver.is_reversed).map(flat => {
+    start += flat.size
+    Span { start: start - flat.size, end: start }
+  })
+}
+
+// Returns where the sliver at `at` on the sheet lies in the view.
+pub fn Model.position(self, view: View, axis: Axis, at: Int) -> Int {
+  on_table = @slivers(view.stage, axis)[at].on_table
+  if view.is_turned and axis is :x { -1 - on_table } else { on_table }
+}
+
+// Each fold leaves room for twice as many layers. What swings lands in the opposite order.
+pub fn Model.height(self, stage: Size, place: Point) -> Int {
+  swings = @stages[stage].x[place.x].swings | @stages[stage].y[place.y].swings
+  var height = 0
+  for position, fold in @folds[..stage] {
+    layers = 1 << position
+    if ((swings >> position) & 1) == 1 {
+      height = (if fold.way is :over { 2 * layers } else { layers }) - 1 - height
+    } else if fold.way is :under {
+      height += layers
+    }
+  }
+
+  height
+}
+
+// A rectangle of a view in which one face shows. `corner` is the place on the sheet that's at its
+// top left, and `far_corner` the one that's just inside its bottom right.
+pub data Sight { area: Rect, corner: Point, far_corner: Point, side: Side, is_upside_down: Bool }
+
+// A stretch of the view that has the same layers all the way. Each layer is given by its first and
+// last slivers there.
+data Band { span: Span, layers: List<(Int, Int)> }
+
+// The bands end wherever a panel of the closed leaflet does.
+fn Model.bands(self, view: View, axis: Axis, kept: Span) -> List<Band> {
+  panels =
+    @flats(@folds.size, axis).map(flat => flat.common(kept)).filter(flat => flat.length() > 0)
+  var ends = List<Int>()
+  for panel in panels {
+    (one, other) = (@position(view, axis, panel.start), @position(view, axis, panel.end - 1))
+    ends.append([min(one, other), max(one, other) + 1])
+  }
+
+  ends.sort()
+  ends.dedup()
+  List.filled_by(ends.size - 1, band => Band {
+    span: Span { start: ends[band], end: ends[band + 1] },
+    layers: panels.filter_map(
+      panel => (
+        try @sliver_at(view, axis, panel, ends[band]),
+        try @sliver_at(view, axis, panel, ends[band + 1] - 1),
+      )
+    ),
+  })
+}
+
+fn Model.sliver_at(self, view: View, axis: Axis, flat: Span, position: Int) -> Int? {
+  at = flat.start + (position - @position(view, axis, flat.start)).abs()
+  if flat.has(at) and @position(view, axis, at) == position { at } else { none }
+}
+
+// Returns all that shows in the view, if `paper` is what's left of the sheet after trimming.
+pub fn Model.sights(self, view: View, paper: Rect) -> List<Sight> {
+  // The flat sheet is shown before it's trimmed.
+  kept = if view.stage == 0 { @sheet.area() } else { paper }
+  rows = @bands(view, :y, kept.y)
+  @bands(view, :x, kept.x).flat_map(column => rows.map(row => {
+    layers = column.layers.flat_map(x => row.layers.map(y => {
+      (Point { x: x.0, y: y.0 }, Point { x: x.1, y: y.1 })
+    }))
+
+    nearest = layers.max_by(((place, _)) => {
+      @height(view.stage, place) * (if view.is_turned { -1 } else { 1 })
+    }) else panic("there's a hole in the paper")
+
+    (corner, far_corner) = nearest
+    is_upside_down = @stages[view.stage].y[corner.y].is_reversed
+    is_mirrored = @stages[view.stage].x[corner.x].is_reversed != view.is_turned
+    side: Side = if is_mirrored == is_upside_down { :front } else { :back }
+    Sight { area: Rect { x: column.span, y: row.span }, corner, far_corner, side, is_upside_down }
+  }))
+}
+
+// Draws up to six folds of any sheet. Most are aimed within 13 mm of where an edge or a crease
+// lies, since that's where paper overhangs, needs trimming or can't be folded.
+pub fn drawn_model(edit rng: Rng) -> Model {
+  var model = Model(pick(edit rng, all_sheets()), [])
+
+  // Folds that go the same way roll the paper up, so that more of it has to tuck inside.
+  (usual_axis, usual_way) = (pick(edit rng, Axis.all), pick(edit rng, Way.all))
+  for stage in 0..1 + rng.below(6) {
+    axis = if rng.chance(0.7) { usual_axis } else { usual_axis.other() }
+    way = if rng.chance(0.5) { usual_way } else { pick(edit rng, Way.all) }
+    at = drawn_line(edit rng, model, stage, axis)
+    model.add(Fold { axis, at, flap: pick(edit rng, Flap.all), way })
+  }
+
+  model
+}
+
+fn drawn_line(edit rng: Rng, model: Model, stage: Size, axis: Axis) -> Int {
+  (flats, view) = (model.flats(stage, axis), View { stage })
+  for _ in 0..rng.below(40) {
+    distance = if rng.chance(0.5) {
+      pick(edit rng, [0, 1, 19, 20, 21, 99, 100, 101, 102])
+    } else {
+      rng.below(131)
+    }
+
+    target = pick(edit rng, flats)
+    end = model.position(view, axis, pick(edit rng, [target.start, target.end - 1]))
+    position = end + distance * pick(edit rng, [-1, 1])
+    flat = pick(edit rng, flats)
+    at = model.sliver_at(view, axis, flat, position) else continue
+    is_clear = flat.start + 130 < at < flat.end - 130
+    if is_clear or (at > 0 and rng.chance(0.02)) { return at }
+  }
+
+  1 + rng.below(model.sheet.length(axis) - 1)
+}
+
+pub fn pick<T: Copy>(edit rng: Rng, choices: [T]) -> T {
+  rng.choice(choices) else panic("there's nothing to pick")
+}

@@ -150,6 +150,11 @@ test "the panels are those between the creases of a model of slivers" (seed: u64
   expect layout.panels.rows == model.flats(model.folds.size, :y)
 }
 
+test "the paper is trimmed just as far as a model of slivers needs" (seed: u64) {
+  (model, layout) = drawn(seed)
+  expect layout.paper == model.paper()
+}
+
 test "every view shows what a model of slivers does" (seed: u64) {
   (model, layout) = drawn(seed)
   for view in views_of(model) {

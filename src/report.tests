@@ -1,8 +1,11 @@
+import random
 import ./design { Design }
 import ./samples { french_fold, letter_fold, parallel_fold, vertical }
+import ./sheet { Sheet }
+import ./slivers { Model, drawn_model }
 
-fn leaflet_with(folds: [Fold], items: [Item] = []) -> Leaflet {
-  var design = Design()
+fn leaflet_with(folds: [Fold], items: [Item] = [], sheet: Sheet = Sheet {}) -> Leaflet {
+  var design = Design().on_sheet(sheet)
   for fold in folds { design.add_fold(fold) }
   for item in items { design.add_item(item) }
   Leaflet(design)
@@ -55,4 +58,41 @@ test "the walk-through lists an item in each view that shows it" {
     "Flat, back: B1 B2 B3",
     "  Text \"Your first check-u…\"",
   ]
+}
+
+// Names the front of each panel that starts or ends at `edge`.
+fn names_at(model: Model, axis: Axis, edge: Int) -> Text {
+  (columns, rows) = (model.flats(model.folds.size, :x), model.flats(model.folds.size, :y))
+  var names = List<Text>()
+  for row, y in rows {
+    for column, x in columns {
+      span = Rect { x, y }.along(axis)
+      if span.start == edge or span.end == edge { names.push("F{row * columns.size + column + 1}") }
+    }
+  }
+
+  names.join(" ")
+}
+
+test "the user is told of each edge and crease that's in the way, and of no other" (seed: u64) {
+  var rng = random.new(seed)
+  model = drawn_model(edit rng)
+  var cuts = List<Text>(), creases = List<Text>()
+  for (axis, edge), excess in model.overruns() {
+    names = names_at(model, axis, edge)
+    if edge == 0 or edge == model.sheet.length(axis) {
+      cuts.push("Trim {in_mm(excess)} mm off {names}")
+    } else {
+      creases.push("The crease joining {names} is {in_mm(excess)} mm too far out")
+    }
+  }
+
+  leaflet = leaflet_with(model.folds, sheet: model.sheet)
+  expect tucking_advice(panel_facts(leaflet.layout)) == cuts.sorted()
+  expect tucking_advice(warnings(leaflet)) == creases.sorted()
+}
+
+fn tucking_advice(lines: [Text]) -> List<Text> {
+  advice = lines.filter(line => line.contains(" to tuck inside"))
+  advice.map(line => copy line.cut_text(" to tuck inside").0).sorted()
 }

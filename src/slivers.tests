@@ -12,6 +12,9 @@ import ./sheet { Sheet, Side, all_sheets }
 // Paper that passes a fold by no more than this many slivers stays flat.
 const stiffness = 100
 
+// Paper inside a fold has to stop this many slivers short of the crease.
+const breathing_room = 20
+
 // `swings` has a bit for each fold that has moved the sliver.
 data Sliver { on_table: Int, is_reversed: Bool = false, swings: Int = 0 }
 
@@ -168,6 +171,61 @@ pub fn Model.sights(self, view: View, paper: Rect) -> List<Sight> {
     side: Side = if is_mirrored == is_upside_down { :front } else { :back }
     Sight { area: Rect { x: column.span, y: row.span }, corner, far_corner, side, is_upside_down }
   }))
+}
+
+// Returns how much has to come off each edge or crease that's in the way of a fold. It's found by
+// making the fold anyway, and looking at what's caught between the two sides of each new crease.
+pub fn Model.overruns(self) -> Map<(Axis, Int), Int> {
+  var overruns = Map<(Axis, Int), Int>()
+  for position, fold in @folds {
+    (view, axis) = (View { stage: position + 1 }, fold.axis)
+    older = @flats(position, axis).flat_map(flat => [flat.start, flat.end])
+    flats = @flats(view.stage, axis)
+    for crease in flats.map(flat => flat.start).filter(at => not older.has(at)) {
+      inward = @position(view, axis, crease + 1) - @position(view, axis, crease)
+      for flat in flats.filter(each => @is_caught(view.stage, axis, each, crease)) {
+        for (edge, sliver) in [(flat.start, flat.start), (flat.end, flat.end - 1)] {
+          depth = (@position(view, axis, sliver) - @position(view, axis, crease)) * inward
+
+          // The creases that one fold makes nest inside each other.
+          if depth < breathing_room and older.has(edge) {
+            edit most = overruns.get_or_insert((axis, edge), 0)
+            most = max(most, breathing_room - depth)
+          }
+        }
+      }
+    }
+  }
+
+  overruns
+}
+
+// Whether any part of `flat` lies between the two layers that meet at the crease.
+fn Model.is_caught(self, stage: Size, axis: Axis, flat: Span, crease: Int) -> Bool {
+  bands = @bands(View { stage }, axis.other(), @sheet.area().along(axis.other()))
+  bands.any(band => band.layers.any(((outer, _)) => band.layers.any(((inner, _)) => {
+    one = @height(stage, crossing(axis, crease - 1, outer))
+    other = @height(stage, crossing(axis, crease, outer))
+    min(one, other) < @height(stage, crossing(axis, flat.start, inner)) < max(one, other)
+  })))
+}
+
+fn crossing(axis: Axis, along: Int, across: Int) -> Point {
+  if axis is :x { Point { x: along, y: across } } else { Point { x: across, y: along } }
+}
+
+// Returns what's left of the sheet when each edge loses its overrun, and no more.
+pub fn Model.paper(self) -> Rect {
+  overruns = @overruns()
+  var paper = @sheet.area()
+  for axis in Axis.all {
+    length = @sheet.length(axis)
+    start = overruns.get((axis, 0)) else 0
+    end = length - (overruns.get((axis, length)) else 0)
+    paper = paper.with_span(axis, Span { start, end })
+  }
+
+  paper
 }
 
 // Draws up to six folds of any sheet. Most are aimed within 13 mm of where an edge or a crease

@@ -1,4 +1,6 @@
+import random
 import ./samples { AnyFold, french_fold, horizontal, letter_fold, parallel_fold, vertical, z_fold }
+import ./slivers { drawn_model }
 
 // Returns the edge and the excess of each tuck.
 fn tucks_of(folds: [Fold]) -> List<(Int, Int)> {
@@ -44,16 +46,61 @@ test "a roll of four has a crease that's in the way, which can't be cut" {
   expect not Tuck { area: Sheet {}.area(), axis: :x, edge: 2228, excess: 20 }.can_be_cut(Sheet {})
 }
 
-// This looks only at the closed packet, and knows nothing of how it was folded.
 test "once trimmed, all that lies inside a crease is clear of it" (folds: List<AnyFold>) {
-  var packet = Packet.flat(Sheet {}), tucks = List<Tuck>()
-  for any_fold in folds.first_items(5) {
-    tucks.append(tucks_for(packet, any_fold.fold()) catch _ { continue })
-    packet = packet.folded(any_fold.fold())
+  check_trimming(Sheet {}, folds.first_items(5).map(each => each.fold()))
+}
+
+test "it's clear when the folds are aimed at edges and creases too" (seed: u64) {
+  var rng = random.new(seed)
+  model = drawn_model(edit rng)
+  check_trimming(model.sheet, model.folds)
+}
+
+// This looks only at how the paper lies, and knows nothing of how it was folded.
+fn check_trimming(sheet: Sheet, folds: [Fold]) {
+  var packet = Packet.flat(sheet), packets = List<Packet>(), tucks = List<Tuck>()
+  for fold in folds {
+    tucks.append(tucks_for(packet, fold) catch _ { continue })
+    packet = packet.folded(fold)
+    packets.push(packet)
   }
 
-  if not tucks.all(each => each.can_be_cut(Sheet {})) { return }
-  kept = trimmed(Sheet {}, tucks)
+  // In the closed packet, all that's still too near a crease was reported, and can't be cut.
+  kept = trimmed(sheet, tucks)
+  blocked = tucks.filter(each => not each.can_be_cut(sheet))
+  for (axis, pinched) in pinched_paper(packet, kept) {
+    expect blocked.any(each => {
+      near = Span { start: each.edge - each.excess, end: each.edge + each.excess }
+      each.axis == axis and near.contains(pinched.along(axis))
+    })
+  }
+
+  // No cut could be a tenth of a millimetre smaller.
+  for axis in Axis.all {
+    span = kept.along(axis)
+    for last_cut in [span.start - 1, span.end].filter(at => sheet.area().along(axis).has(at)) {
+      sliver = sheet.area().with_span(axis, Span { start: last_cut, end: last_cut + 1 })
+      expect packets.any(each => pinched_paper(each, sliver).any(((across, _)) => across == axis))
+    }
+  }
+
+  // Nobody is told to cut off a whole panel of a leaflet that can be made.
+  expect not blocked.is_empty() or packet.leaves.all(leaf => leaf.area.overlaps(kept))
+}
+
+// The last fold has a crease in its way, and forcing it would pull the trimmed flap out again.
+test "a cut is needed at its own fold, even if a later fold can't be made to fit" {
+  check_trimming(Sheet {}, [
+    horizontal(525, :last, :over),
+    horizontal(1225, :last, :under),
+    horizontal(975, :first, :over),
+    horizontal(175, :last, :under),
+  ])
+}
+
+// Returns the parts of `kept` that lie inside a crease and within 2 mm of it.
+fn pinched_paper(packet: Packet, kept: Rect) -> List<(Axis, Rect)> {
+  var pinched = List<(Axis, Rect)>()
   for low, lower in packet.leaves {
     for high in low + 1..packet.leaves.size {
       for axis in Axis.all {
@@ -63,11 +110,14 @@ test "once trimmed, all that lies inside a crease is clear of it" (folds: List<A
         for inner in packet.leaves[low + 1..high] {
           // A leaf that turns the same corner nests inside the crease.
           if turns_at(packet, inner, axis, at, low, high) { continue }
-          expect not inner.pose.apply(inner.area.common(kept)).overlaps(too_near)
+          part = inner.pose.inverse().apply(too_near).common(inner.area).common(kept)
+          if not part.is_empty() { pinched.push((axis, part)) }
         }
       }
     }
   }
+
+  pinched
 }
 
 // Returns where the crease that joins the leaves lies on the table, if there is one.

@@ -136,13 +136,6 @@ fn drawn(seed: u64) -> (Model, Layout) {
   (model, Layout(model.sheet, model.folds))
 }
 
-// In the order that a reader meets them.
-fn views_of(model: Model) -> List<View> {
-  List.filled_by(2 * (model.folds.size + 1), step => {
-    View { stage: model.folds.size - step / 2, is_turned: step % 2 == 1 }
-  })
-}
-
 test "the panels are those between the creases of a model of slivers" (seed: u64) {
   (model, layout) = drawn(seed)
   expect layout.unmade_folds == model.unmade_folds
@@ -157,7 +150,7 @@ test "the paper is trimmed just as far as a model of slivers needs" (seed: u64) 
 
 test "every view shows what a model of slivers does" (seed: u64) {
   (model, layout) = drawn(seed)
-  for view in views_of(model) {
+  for view in model.views() {
     scene = layout.scene(view)
     sights = model.sights(view, layout.paper)
     for sight in sights {
@@ -200,7 +193,7 @@ fn in_order(faces: [Face]) -> List<Face> {
 test "the faces that are seen, outward or upside down are those of a model of slivers" (seed: u64) {
   (model, layout) = drawn(seed)
   var outside = List<Face>(), at_first_sight = Map<Face, Bool>()
-  for view in views_of(model) {
+  for view in model.views() {
     seen = faces_seen(model, view, layout.paper)
     expect layout.faces_in(view) == in_order(seen.keys())
     if view.stage == model.folds.size { outside.append(in_order(seen.keys())) }

@@ -1,5 +1,8 @@
+import random
+import ./geometry { Point }
 import ./samples { horizontal, letter_fold }
 import ./scene { View }
+import ./slivers { Model, drawn_item, drawn_model }
 
 // This is 1 inch from the left of the front, and 1 inch down.
 const hello = Item {
@@ -56,4 +59,128 @@ test "the file's table points at its objects" (text: Text) {
     offset = entries[number + 2][..10].to_int() else panic("there's no offset")
     expect written[offset..].starts_with("{number} 0 obj\n")
   }
+}
+
+// One page of a print, read back from the file. Its size is in tenths of a millimetre.
+data Page { side: Side, width: Int, height: Int, commands: List<List<Text>> }
+
+// Returns the words between `after` and `until`, in the object with this number.
+fn entry(written: Str, number: Str, after: Str, until: Str) -> Text {
+  object = written.cut_text("\n{number} 0 obj\n").1 else panic("there's no object {number}")
+  rest = object.cut_text("\nendobj").0.cut_text(after).1 else panic("{number} has no {after}")
+  rest.cut_text(until).0
+}
+
+fn read_page(written: Str, side: Side) -> Page {
+  number = entry(written, "2", "/Kids [", "]").words().list()[if side is :front { 0 } else { 3 }]
+  size = entry(written, number, "/MediaBox [0 0 ", "]").words().list()
+  contents = entry(written, entry(written, number, "/Contents ", " "), "stream\n", "endstream")
+  commands = contents.lines().map(line => line.words().map(word => copy word))
+  Page { side, width: tenths(size[0]), height: tenths(size[1]), commands }
+}
+
+fn tenths(word: Str) -> Int {
+  in_points = word.to_float() else panic("{word} isn't a number")
+  (in_points / 72.0 * 254.0).round().to_int() else panic("{word} is too large")
+}
+
+// Returns the paper between two points of the page, once the sheet is flipped from left to right.
+fn Page.paper(self, one: Point, other: Point) -> Rect {
+  (left, right) = (min(one.x, other.x), max(one.x, other.x))
+  Rect {
+    x: if @side is :front {
+      Span { start: left, end: right }
+    } else {
+      Span { start: @width - right, end: @width - left }
+    },
+    y: Span { start: @height - max(one.y, other.y), end: @height - min(one.y, other.y) },
+  }
+}
+
+fn point(x: Str, y: Str) -> Point { Point { x: tenths(x), y: tenths(y) } }
+
+// Returns the paper that's `step` further along a line of text, and `step` above its baseline.
+fn Page.ink(self, command: [Text], step: Int) -> Rect {
+  [_, _, _, "Tf", a, b, c, d, x, y, "Tm", ..] = command else panic("{command} isn't text")
+  matrix = [a, b, c, d].map(word => word.to_int() else panic("{word} isn't whole"))
+  expect matrix[1] == 0 and matrix[2] == 0
+  start = point(x, y)
+  @paper(
+    Point { x: start.x + matrix[0] * step, y: start.y + matrix[3] * step },
+    Point { x: start.x + matrix[0] * (step + 1), y: start.y + matrix[3] * (step + 1) },
+  )
+}
+
+test "folded by a model of slivers, the print reads upright where each item was placed" (
+  seed: u64,
+) {
+  var rng = random.new(seed)
+  model = drawn_model(edit rng)
+  items = ["a\nbb", "c\nd\ne", "fff"].filter_map(text => drawn_item(edit rng, model, text, 0))
+  written = pdf(items, Layout(model.sheet, model.folds))
+  for side in Side.all {
+    read_back = read_page(written, side)
+    expect (read_back.width, read_back.height) == (model.sheet.length(:x), model.sheet.length(:y))
+
+    commands = read_back.commands.filter(command => command.has("Tj"))
+    var done = 0
+    for item in items.filter(each => each.side == side) {
+      shown = model.seen(item.view, item.area)
+      for line in typeset(item).lines {
+        command = commands[done]
+        done += 1
+        expect command[11] == "({line.text})" and command[2] == "{item.lettering.points}"
+
+        // The line starts at the left of its box, stands in the box's lower half, and runs right.
+        start = model.seen(item.view, read_back.ink(command, 0))
+        expect start.x.start == shown.x.start + line.box.x.start
+        expect line.box.y.middle() < start.y.end - shown.y.start < line.box.y.end
+        expect model.seen(item.view, read_back.ink(command, 5))
+          == Rect.at(start.x.start + 5, start.y.start - 5, 1, 1)
+      }
+    }
+
+    expect done == commands.size
+  }
+}
+
+test "both pages mark the model's creases and cuts, and a coupon's border is on its own" (
+  seed: u64,
+) {
+  var rng = random.new(seed)
+  model = drawn_model(edit rng)
+  items = ["", "", ""].filter_map(text => drawn_item(edit rng, model, text, 0))
+  written = pdf(items, Layout(model.sheet, model.folds))
+  for side in Side.all {
+    read_back = read_page(written, side)
+    var lines = List<Rect>(), borders = List<Rect>()
+    for command in read_back.commands {
+      if command is [x, y, "m", to_x, to_y, "l", "S"] {
+        lines.push(read_back.paper(point(x, y), point(to_x, to_y)))
+      } else if command is [x, y, width, height, "re", "S"] {
+        corner = point(x, y)
+        far_corner = Point { x: corner.x + tenths(width), y: corner.y + tenths(height) }
+        borders.push(read_back.paper(corner, far_corner))
+      }
+    }
+
+    expect lines == marks(model, :x) + marks(model, :y)
+    expect borders
+      == items.filter(item => item.kind is :coupon and item.side == side).map(item => item.area)
+  }
+}
+
+// Each crease has a tick of 8 mm at both ends, and each cut runs right across.
+fn marks(model: Model, axis: Axis) -> List<Rect> {
+  (across, kept) = (model.sheet.length(axis.other()), model.paper().along(axis))
+  var lines = List<(Int, Int, Int)>()
+  for flat in model.flats(model.folds.size, axis)[1..] {
+    lines.append([(flat.start, 0, 80), (flat.start, across - 80, 80)])
+  }
+
+  if kept.start > 0 { lines.push((kept.start, 0, across)) }
+  if kept.end < model.sheet.length(axis) { lines.push((kept.end, 0, across)) }
+  lines.map(((at, from, length)) => {
+    if axis is :x { Rect.at(at, from, 0, length) } else { Rect.at(from, at, length, 0) }
+  })
 }

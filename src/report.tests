@@ -1,11 +1,10 @@
 import random
 import ./design { Design }
 import ./samples { french_fold, letter_fold, parallel_fold, vertical }
-import ./sheet { Sheet }
 import ./slivers { Model, drawn_model }
 
-fn leaflet_with(folds: [Fold], items: [Item] = [], sheet: Sheet = Sheet {}) -> Leaflet {
-  var design = Design().on_sheet(sheet)
+fn leaflet_with(folds: [Fold], items: [Item] = []) -> Leaflet {
+  var design = Design()
   for fold in folds { design.add_fold(fold) }
   for item in items { design.add_item(item) }
   Leaflet(design)
@@ -87,7 +86,7 @@ test "the user is told of each edge and crease that's in the way, and of no othe
     }
   }
 
-  leaflet = leaflet_with(model.folds, sheet: model.sheet)
+  leaflet = Leaflet(model.design())
   expect tucking_advice(panel_facts(leaflet.layout)) == cuts.sorted()
   expect tucking_advice(warnings(leaflet)) == creases.sorted()
 }

@@ -4,8 +4,10 @@
 // It cuts the sheet into slivers a tenth of a millimetre wide, once across and once down, and
 // follows each by itself. A place on the sheet is where two slivers cross.
 import random { Rng }
+import ./design { Design }
 import ./folding { Flap, Fold, Way }
 import ./geometry { Axis, Point, Rect, Span }
+import ./items { Item, Kind, Lettering }
 import ./scene { View }
 import ./sheet { Sheet, Side, all_sheets }
 
@@ -99,6 +101,20 @@ pub fn Model.position(self, view: View, axis: Axis, at: Int) -> Int {
   if view.is_turned and axis is :x { -1 - on_table } else { on_table }
 }
 
+// Returns where this area of one panel lies in the view, even if it's hidden.
+pub fn Model.seen(self, view: View, area: Rect) -> Rect {
+  Rect { x: @seen_span(view, :x, area.x), y: @seen_span(view, :y, area.y) }
+}
+
+fn Model.seen_span(self, view: View, axis: Axis, span: Span) -> Span {
+  from_to(@position(view, axis, span.start), @position(view, axis, span.end - 1))
+}
+
+// Both ends are included, and may be in either order.
+fn from_to(one: Int, other: Int) -> Span {
+  Span { start: min(one, other), end: max(one, other) + 1 }
+}
+
 // Each fold leaves room for twice as many layers. What swings lands in the opposite order.
 pub fn Model.height(self, stage: Size, place: Point) -> Int {
   swings = @stages[stage].x[place.x].swings | @stages[stage].y[place.y].swings
@@ -119,6 +135,10 @@ pub fn Model.height(self, stage: Size, place: Point) -> Int {
 // top left, and `far_corner` the one that's just inside its bottom right.
 pub data Sight { area: Rect, corner: Point, far_corner: Point, side: Side, is_upside_down: Bool }
 
+pub fn Sight.on_sheet(self) -> Rect {
+  Rect { x: from_to(@corner.x, @far_corner.x), y: from_to(@corner.y, @far_corner.y) }
+}
+
 // A stretch of the view that has the same layers all the way. Each layer is given by its first and
 // last slivers there.
 data Band { span: Span, layers: List<(Int, Int)> }
@@ -129,8 +149,8 @@ fn Model.bands(self, view: View, axis: Axis, kept: Span) -> List<Band> {
     @flats(@folds.size, axis).map(flat => flat.common(kept)).filter(flat => flat.length() > 0)
   var ends = List<Int>()
   for panel in panels {
-    (one, other) = (@position(view, axis, panel.start), @position(view, axis, panel.end - 1))
-    ends.append([min(one, other), max(one, other) + 1])
+    span = @seen_span(view, axis, panel)
+    ends.append([span.start, span.end])
   }
 
   ends.sort()
@@ -149,6 +169,13 @@ fn Model.bands(self, view: View, axis: Axis, kept: Span) -> List<Band> {
 fn Model.sliver_at(self, view: View, axis: Axis, flat: Span, position: Int) -> Int? {
   at = flat.start + (position - @position(view, axis, flat.start)).abs()
   if flat.has(at) and @position(view, axis, at) == position { at } else { none }
+}
+
+// In the order that a reader meets them.
+pub fn Model.views(self) -> List<View> {
+  List.filled_by(2 * (@folds.size + 1), step => {
+    View { stage: @folds.size - step / 2, is_turned: step % 2 == 1 }
+  })
 }
 
 // Returns all that shows in the view, if `paper` is what's left of the sheet after trimming.
@@ -264,6 +291,32 @@ fn drawn_line(edit rng: Rng, model: Model, stage: Size, axis: Axis) -> Int {
   }
 
   1 + rng.below(model.sheet.length(axis) - 1)
+}
+
+// Draws an item of at least 20 mm each way, somewhere that shows in one of the views. It keeps
+// `margin` away from any edge or crease that lies over or under it.
+pub fn drawn_item(edit rng: Rng, model: Model, text: Str, margin: Int) -> Item? {
+  view = pick(edit rng, model.views())
+  sight = try rng.choice(model.sights(view, model.paper()).filter(each => {
+    min(each.area.x.length(), each.area.y.length()) >= 200 + 2 * margin
+  }))
+
+  var area = sight.on_sheet().inset(margin)
+  for axis in Axis.all {
+    room = area.along(axis)
+    start = room.start + rng.below(room.length() - 199)
+    area = area.with_span(axis, Span { start, end: room.end - rng.below(room.end - start - 199) })
+  }
+
+  (kind, lettering) = (pick(edit rng, Kind.all), pick(edit rng, Lettering.all))
+  Item { kind, text, side: sight.side, area, view, lettering, is_centered: rng.chance(0.5) }
+}
+
+pub fn Model.design(self, items: [Item] = []) -> Design {
+  var design = Design().on_sheet(@sheet)
+  for fold in @folds { design.add_fold(fold) }
+  for item in items { design.add_item(item) }
+  design
 }
 
 pub fn pick<T: Copy>(edit rng: Rng, choices: [T]) -> T {

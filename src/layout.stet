@@ -1,7 +1,9 @@
 // All that follows from a sheet and its folds: the panels, the trimming, and what a reader meets at
 // each stage of opening it.
+part layout_proofs
+
 import ./folding { Fold, Leaf, Packet }
-import ./geometry { Axis, Point, Rect }
+import ./geometry { Axis, Point, Rect, Span }
 import ./panels { Face, Panels }
 import ./scene { Scene, View }
 import ./sheet { Sheet, Side }
@@ -19,13 +21,80 @@ pub type Layout {
   pub readonly paper: Rect,
   stages: List<Stage>,
 }
+  claim @stages.size > 0 and every stage in @stages { stage.packet.sheet == @panels.sheet }
+
+  // The panels are the pieces that lie flat in the closed leaflet.
+  claim are_panels(@stages[@stages.size - 1].packet.leaves, @panels)
+
+spec fn are_panels(leaves: [Leaf], panels: Panels) -> Bool {
+  (every leaf in leaves {
+    panels.columns.has(leaf.area.x) and panels.rows.has(leaf.area.y)
+  })
+    and every column in panels.columns {
+      every row in panels.rows {
+        any leaf in leaves { leaf.area.x == column and leaf.area.y == row }
+      }
+    }
+}
+
+spec fn is_next(before: Packet, fold: Fold, after: Packet) -> Bool {
+  opaque
+
+  if before.can_fold(fold) { after.is_folded_from(before, fold) } else { after == before }
+}
 
 data Stage { packet: Packet, front: Scene, back: Scene }
 
 pub fn Layout.new(sheet: Sheet, folds: [Fold]) -> Layout {
+  claim result.panels.sheet == sheet and result.stages.size == folds.size + 1
+  claim result.stages[0].packet == Packet.flat(sheet)
+
+  // The folds are made in order, and one is left out only if it can't be made.
+  claim every position, fold in folds {
+    before = result.stages[position].packet
+    result.unmade_folds.has(position) == not before.can_fold(fold)
+      and is_next(before, fold, result.stages[position + 1].packet)
+  }
+
+  // The panels meet along the line of each fold that's made, and in each layer that it crosses.
+  // They meet nowhere else.
+  claim every axis: Axis {
+    every at: Int {
+      (any strip in result.panels.strips(axis) { strip.start == at })
+        == (at == 0 or any position, fold in folds {
+          not result.unmade_folds.has(position)
+            and result.stages[position].packet.is_creased_by(fold, axis, at)
+        })
+    }
+  }
+
   var packet = Packet.flat(sheet), packets = List<Packet>()
   var unmade_folds = List<Size>(), tight_fits = List<TightFit>()
   for position, fold in folds {
+    invariant packets.size == position and packet.sheet == sheet
+    invariant every each in packets { each.sheet == sheet }
+    invariant (if position == 0 { packet } else { packets[0] }) == Packet.flat(sheet)
+    invariant every unmade in unmade_folds { unmade < position }
+    invariant every done in 0..position {
+      unmade_folds.has(done) == not packets[done].can_fold(folds[done])
+    }
+
+    invariant every done in 1..position {
+      is_next(packets[done - 1], folds[done - 1], packets[done])
+    }
+
+    invariant position == 0 or is_next(packets[position - 1], folds[position - 1], packet)
+
+    invariant every axis: Axis {
+      every at: Int {
+        packet.has_crease(axis, at)
+          == (at == 0 or any done in 0..position {
+            packets[done].can_fold(folds[done])
+              and packets[done].is_creased_by(folds[done], axis, at)
+          })
+      }
+    }
+
     packets.push(packet)
     (tucks, folded) = (tucks_for(packet, fold), packet.folded(fold)) catch _ {
       unmade_folds.push(position)
@@ -41,6 +110,9 @@ pub fn Layout.new(sheet: Sheet, folds: [Fold]) -> Layout {
 
   var stages = List<Stage>()
   for stage, each_packet in packets {
+    invariant stages.size == stage
+      and every done in 0..stage { stages[done].packet == packets[done] }
+
     // The flat sheet is shown as it's printed, before it's trimmed.
     shown = if stage == 0 { sheet.area() } else { paper }
     stages.push(Stage {
@@ -50,8 +122,37 @@ pub fn Layout.new(sheet: Sheet, folds: [Fold]) -> Layout {
     })
   }
 
-  panels = Panels(sheet, packet.creases(:x), packet.creases(:y))
+  panels = panels_of(packet)
   Layout { panels, unmade_folds, tight_fits, paper, stages }
+}
+
+fn panels_of(packet: Packet) -> Panels {
+  claim result.sheet == packet.sheet and are_panels(packet.leaves, result)
+  claim every axis: Axis {
+    every at: Int {
+      (any strip in result.strips(axis) { strip.start == at }) == packet.has_crease(axis, at)
+    }
+  }
+
+  panels = Panels(packet.sheet, packet.creases(:x), packet.creases(:y))
+  prove every strip in panels.columns { packet.has_crease(:x, strip.start) } by {
+    prove packet.sheet.area().has(Point { x: 0, y: 0 })
+  }
+
+  prove every strip in panels.rows { packet.has_crease(:y, strip.start) } by {
+    prove packet.sheet.area().has(Point { x: 0, y: 0 })
+  }
+
+  prove every leaf in packet.leaves {
+    any strip in panels.columns { strip.start == leaf.area.x.start }
+  }
+
+  prove every leaf in packet.leaves {
+    any strip in panels.rows { strip.start == leaf.area.y.start }
+  }
+
+  proof leaves_are_panels(packet, panels)
+  panels
 }
 
 pub fn Layout.closed_stage(self) -> Size { @stages.size - 1 }

@@ -7,7 +7,7 @@ import ./geometry { Axis, Point, Rect, Span }
 import ./panels { Face, Panels }
 import ./scene { Scene, View }
 import ./sheet { Sheet, Side }
-import ./tucks { Tuck, trimmed, tucks_for }
+import ./tucks { Tuck, is_trimmed_for, trimmed, tucks_for }
 
 // A leaf that doesn't fit inside the fold at this position in the order.
 pub data TightFit { fold: Size, tuck: Tuck }
@@ -25,6 +25,13 @@ pub type Layout {
 
   // The panels are the pieces that lie flat in the closed leaflet.
   claim are_panels(@stages[@stages.size - 1].packet.leaves, @panels)
+
+  // The sheet is cut back as far as its tight fits need, and no further.
+  claim every axis: Axis {
+    is_trimmed_for(@paper.along(axis), @panels.sheet, axis, @tight_fits.map(fit => fit.tuck))
+  }
+
+  claim every fit in @tight_fits { 0 < fit.tuck.excess <= 120 }
 
 spec fn are_panels(leaves: [Leaf], panels: Panels) -> Bool {
   (every leaf in leaves {
@@ -74,6 +81,7 @@ pub fn Layout.new(sheet: Sheet, folds: [Fold]) -> Layout {
     invariant packets.size == position and packet.sheet == sheet
     invariant every each in packets { each.sheet == sheet }
     invariant (if position == 0 { packet } else { packets[0] }) == Packet.flat(sheet)
+    invariant every fit in tight_fits { 0 < fit.tuck.excess <= 120 }
     invariant every unmade in unmade_folds { unmade < position }
     invariant every done in 0..position {
       unmade_folds.has(done) == not packets[done].can_fold(folds[done])

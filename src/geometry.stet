@@ -91,6 +91,12 @@ pub fn Rect.common(self, other: Rect) -> Rect {
 
 pub fn Rect.overlaps(self, other: Rect) -> Bool { @x.overlaps(other.x) and @y.overlaps(other.y) }
 
+// It isn't empty, and `outer` covers all of it.
+pub spec fn Rect.is_part_of(self, outer: Rect) -> Bool {
+  outer.x.start <= @x.start < @x.end <= outer.x.end
+    and outer.y.start <= @y.start < @y.end <= outer.y.end
+}
+
 // The smallest rectangle that contains both.
 pub fn Rect.around(self, other: Rect) -> Rect {
   Rect {

@@ -1,4 +1,5 @@
 // The things that are placed on the sheet, and which way up they print.
+import ./folding { Leaf }
 import ./geometry { Pose, Rect, Track, mm }
 import ./layout { Layout }
 import ./scene { View }
@@ -34,6 +35,11 @@ pub data Item {
 // The part of the area that text may fill. It's empty if the item is very small.
 pub fn Item.text_area(self) -> Rect { @area.inset(@kind.padding) }
 
+// In the view where it was placed, all of it is on one flat piece of paper, and faces the reader.
+pub spec fn Item.lies_flat(self, layout: Layout) -> Bool {
+  layout.faces_reader(@view, @side, @area)
+}
+
 pub fn Item.prints_upside_down(self, layout: Layout) -> Bool {
   layout.leaf_with(@area.middle(), @view).is_upside_down()
 }
@@ -67,5 +73,22 @@ pub proof fn reads_upright(item: Item, layout: Layout, letter: Rect) {
         and seen.y.start == box.y.start + letter.y.start
         and seen.y.end == box.y.start + letter.y.end
     }
+  }
+}
+
+// An item that lies flat meets that condition, whichever piece of paper a part of it is seen on.
+pub proof fn flat_item_reads_upright(item: Item, layout: Layout, piece: Leaf, letter: Rect) {
+  require item.lies_flat(layout)
+  require layout.has_flat_part(item.view, piece), piece.area.overlaps(item.area)
+
+  claim piece.side_up() == item.side
+  claim if item.to_page(layout) returns to_page {
+    printed = to_page.apply(letter)
+    seen = piece.pose.apply(layout.panels.sheet.to_page(item.side).inverse().apply(printed))
+    box = piece.pose.apply(item.area)
+    seen.x.start == box.x.start + letter.x.start
+      and seen.x.end == box.x.start + letter.x.end
+      and seen.y.start == box.y.start + letter.y.start
+      and seen.y.end == box.y.start + letter.y.end
   }
 }

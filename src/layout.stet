@@ -50,7 +50,9 @@ spec fn is_next(before: Packet, fold: Fold, after: Packet) -> Bool {
   if before.can_fold(fold) { after.is_folded_from(before, fold) } else { after == before }
 }
 
-data Stage { packet: Packet, front: Scene, back: Scene }
+type Stage { packet: Packet, front: Scene, back: Scene }
+  claim View {}.has_parts(@packet, @front.patches)
+  claim View { is_turned: true }.has_parts(@packet, @back.patches)
 
 pub fn Layout.new(sheet: Sheet, folds: [Fold]) -> Layout {
   claim result.panels.sheet == sheet and result.stages.size == folds.size + 1
@@ -177,12 +179,46 @@ pub fn Layout.cuts(self, axis: Axis) -> List<Int> {
   [kept.start, kept.end].filter(at => 0 < at < @panels.sheet.length(axis))
 }
 
+// `part` is all on one piece of paper that's flat in this view, and lies as that piece does.
+pub spec fn Layout.has_flat_part(self, view: View, part: Leaf) -> Bool {
+  view.stage < @stages.size
+    and any leaf in @stages[view.stage].packet.leaves { view.has_part(leaf, part) }
+}
+
+// The area is all on one piece of paper that's flat in this view, with this side to the reader.
+// Another piece may lie over it.
+pub spec fn Layout.faces_reader(self, view: View, side: Side, area: Rect) -> Bool {
+  view.stage < @stages.size and any leaf in @stages[view.stage].packet.leaves {
+    area.is_part_of(leaf.area) and (leaf.side_up() == side) != view.is_turned
+  }
+}
+
 pub fn Layout.scene(self, view: View) -> read Scene {
+  claim every patch in result.patches { @has_flat_part(view, patch) }
+
   if view.is_turned { @stages[view.stage].back } else { @stages[view.stage].front }
 }
 
 // Returns the leaf that has this place on the sheet, as it lies in the view, even if it's hidden.
 pub fn Layout.leaf_with(self, place: Point, view: View) -> Leaf {
+  claim result.area.has(place) and @has_flat_part(view, result)
+
+  // No other leaf has any of the same paper.
+  claim every part: Leaf {
+    if @has_flat_part(view, part) and part.area.overlaps(result.area) {
+      part.area.is_part_of(result.area) and part.pose == result.pose
+    }
+  }
+
+  claim every side: Side {
+    every area: Rect {
+      if area.has(place) {
+        @faces_reader(view, side, area)
+          == (area.is_part_of(result.area) and result.side_up() == side)
+      }
+    }
+  }
+
   leaves = @stages[view.stage].packet.leaves
   view.pose(
     leaves.first_where(leaf => leaf.area.has(place)) else panic("the place is off the sheet")

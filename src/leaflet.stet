@@ -9,6 +9,7 @@ pub type Leaflet {
   pub readonly layout: Layout,
   pub readonly flags: List<Flag>,
 }
+  claim @layout == Layout(@design.sheet, @design.folds)
 
 pub fn Leaflet.new(take design: Design) -> Leaflet {
   layout = Layout(design.sheet, design.folds)

@@ -12,6 +12,21 @@ pub fn View.pose(self, leaf: Leaf) -> Leaf {
   if @is_turned { Leaf { area: leaf.area, pose: leaf.pose.swung(:x, 0) } } else { leaf }
 }
 
+// `part` is some of `leaf`, and lies just as that does in this view.
+pub spec fn View.has_part(self, leaf: Leaf, part: Leaf) -> Bool {
+  (x, seen_x) = (leaf.pose.x, part.pose.x)
+  part.area.is_part_of(leaf.area)
+    and part.pose.y == leaf.pose.y
+    and seen_x.offset == (if @is_turned { -x.offset } else { x.offset })
+    and seen_x.is_reversed == (x.is_reversed != @is_turned)
+}
+
+pub spec fn View.has_parts(self, packet: Packet, parts: [Leaf]) -> Bool {
+  every part in parts {
+    any leaf in packet.leaves { @has_part(leaf, part) }
+  }
+}
+
 pub type Scene {
   pub readonly outline: Rect,
   // The leaves of which something shows, the furthest first.
@@ -22,20 +37,30 @@ pub type Scene {
 
 // `paper` is the part of the sheet that hasn't been cut off.
 pub fn Scene.new(packet: Packet, view: View, paper: Rect) -> Scene {
+  claim view.has_parts(packet, result.patches)
+
   var nearest_first =
     packet.leaves.map(leaf => view.pose(Leaf { ..leaf, area: leaf.area.common(paper) }))
   if not view.is_turned { nearest_first.reverse() }
+
+  prove every seen in nearest_first {
+    seen.area.is_empty() or any leaf in packet.leaves { view.has_part(leaf, seen) }
+  }
 
   var outline = nearest_first[0].on_table()
   for leaf in nearest_first { outline = outline.around(leaf.on_table()) }
 
   var uncovered: List<Rect> = [outline], leaves = List<Leaf>(), patches = List<Leaf>()
   for leaf in nearest_first {
+    invariant view.has_parts(packet, patches)
+
     place = leaf.on_table()
     if not uncovered.any(gap => gap.overlaps(place)) { continue }
 
     leaves.push(leaf)
     for gap in uncovered.filter(each => each.overlaps(place)) {
+      invariant view.has_parts(packet, patches)
+
       patches.push(Leaf { area: leaf.pose.inverse().apply(gap.common(place)), pose: leaf.pose })
     }
 
@@ -46,6 +71,8 @@ pub fn Scene.new(packet: Packet, view: View, paper: Rect) -> Scene {
 }
 
 pub fn Scene.patch_at(self, point: Point) -> Leaf? {
+  claim if result is some(patch) { @patches.has(patch) }
+
   for patch in @patches {
     if patch.on_table().has(point) { return patch }
   }

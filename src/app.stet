@@ -49,6 +49,14 @@ pub type App {
   // What happened at the last key, if that needs saying.
   pub notice: Text = "",
 }
+  // The item that's being typed is ready to go into the design as it is now.
+  claim match @mode {
+    :typing(none, item) => item.lies_flat(@leaflet.layout)
+    :typing(some(position), item) => @leaflet.design.items.get(position) == item
+    else => true
+  }
+
+  claim if @clipboard is some(item) { not item.area.is_empty() }
 
 pub fn App.new(take design: Design) -> App {
   cursor = design.sheet.area().middle()
@@ -60,6 +68,8 @@ pub fn App.new(take design: Design) -> App {
 pub fn App.scene(self) -> read Scene { @leaflet.layout.scene(@view) }
 
 fn App.patch_at_cursor(self) -> Leaf {
+  claim @leaflet.layout.has_flat_part(@view, result)
+
   @scene().patch_at(@cursor) else panic("the cursor is off the paper")
 }
 
@@ -147,6 +157,8 @@ pub fn App.say(edit self, notice: Str) { @notice = notice }
 
 // Every edit goes through here, so that it can be undone.
 fn App.change(edit self, take design: Design) {
+  claim @leaflet.design == design
+
   if design == @leaflet.design { return }
   if not @is_mid_adjustment { @past.push(@version()) }
   @is_mid_adjustment = @mode is :moving(_) | :resizing(_)
@@ -155,6 +167,8 @@ fn App.change(edit self, take design: Design) {
 }
 
 fn App.adopt(edit self, take design: Design, view: View) {
+  // An item that's being typed was fitted to the old design.
+  if @mode is :typing(_, _) { @finish() }
   @leaflet = Frozen.of(Leaflet(design))
   @look(view)
 }

@@ -28,7 +28,7 @@ fn resized(span: Span, by: Int, room: Span) -> Span {
 
 // `change` gets the item's area and its bounds as they're seen in this view, and returns a new
 // area.
-fn App.reshape(edit self, position: Size, change: fn(Rect, Rect) -> Rect) {
+inline fn App.reshape(edit self, position: Size, change: fn(Rect, Rect) -> Rect) {
   item = @leaflet.design.items[position]
   pose = @patch_at_cursor().pose
   area = pose.inverse().apply(change(pose.apply(item.area), pose.apply(@bounds(item))))
@@ -67,6 +67,8 @@ pub fn App.cut(edit self) {
 
 // The pasted item is placed afresh, so it's upright in this view.
 pub fn App.paste(edit self) {
+  claim @leaflet.design == old @leaflet.design or has_gained(old self, self, old @view)
+
   item = @clipboard else return @say("Nothing has been cut yet.")
   shown = Rect.centered(@cursor, item.area.x.length(), item.area.y.length())
 

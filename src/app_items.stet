@@ -39,14 +39,28 @@ fn App.panel_room(self) -> Rect {
   patch.pose.apply(patch.area.common(@leaflet.layout.panels.area(@face())))
 }
 
+// There's one more item. It was placed in this view, and lies flat there.
+spec fn has_gained(before: App, after: App, view: View) -> Bool {
+  after.leaflet.design.items.last() is some(item)
+    and after.leaflet.design.items == before.leaflet.design.items + [item]
+    and item.view == view
+    and item.lies_flat(after.leaflet.layout)
+}
+
 // Returns the item as it would be if it were placed at `shown`, which is a part of this view.
 fn App.placed(self, item: Item, shown: Rect) -> Item {
+  proved require shown.is_part_of(@patch_at_cursor().on_table())
+  claim result.lies_flat(@leaflet.layout) and result.view == @view
+  claim result == Item { ..item, side: result.side, area: result.area, view: @view }
+
   patch = @patch_at_cursor()
   Item { ..item, side: patch.side_up(), area: patch.pose.inverse().apply(shown), view: @view }
 }
 
 // Asks for the text of a new item, which goes in the panel under the cursor.
 pub fn App.begin_item(edit self, kind: Kind) {
+  claim @mode == old @mode or @mode is :typing(none, item) and item.view == old @view
+
   room = @panel_room()
   within_margins = room.inset(margin)
   if is_cramped(within_margins) { return @say(cramped_notice) }
@@ -80,6 +94,10 @@ pub fn App.begin_retyping(edit self) {
 
 // An address area or a coupon may be blank, but a text with nothing in it goes away.
 pub fn App.accept_draft(edit self) {
+  claim if old @mode is :typing(none, item) {
+    @leaflet.design == old @leaflet.design or has_gained(old self, self, item.view)
+  }
+
   :typing(position, item) = @mode else return
   typed = Item { ..item, text: tidied(@draft) }
   is_wanted = typed.kind is not :text or not typed.text.is_empty()
@@ -105,6 +123,9 @@ fn App.bounds(self, item: Item) -> Rect {
 
 // Returns the item, made taller if its text needs that.
 fn App.grown(self, item: Item) -> Item {
+  claim result == Item { ..item, area: result.area }
+  claim if item.lies_flat(@leaflet.layout) { result.lies_flat(@leaflet.layout) }
+
   height = typeset(item).full_height
   if height <= item.area.y.length() { return item }
 
@@ -119,6 +140,11 @@ fn App.grown(self, item: Item) -> Item {
 }
 
 fn App.add_item(edit self, take item: Item) {
+  // An item that has just been placed or pasted lies flat, and so reads upright.
+  proved require item.lies_flat(@leaflet.layout)
+  claim @leaflet.design.items == old @leaflet.design.items + [item]
+  claim @leaflet.layout == old @leaflet.layout
+
   var changed = @leaflet.design
   changed.add_item(item)
   @change(changed)
@@ -126,6 +152,15 @@ fn App.add_item(edit self, take item: Item) {
 }
 
 fn App.set_item(edit self, position: Size, take item: Item) {
+  // No edit takes an item out of its view, or off the paper that's flat there.
+  proved require if @leaflet.design.items.get(position) is some(was) {
+    item.view == was.view
+      and (item.lies_flat(@leaflet.layout) or not was.lies_flat(@leaflet.layout))
+  }
+
+  claim @leaflet.design.items == (old @leaflet.design.items).with_item_at(position, item)
+  claim @leaflet.layout == old @leaflet.layout
+
   var changed = @leaflet.design
   changed.set_item(position, item)
   @change(changed)

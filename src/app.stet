@@ -39,7 +39,8 @@ pub type App {
   pub readonly selected: Size? = none,
   pub readonly mode: Mode = :browsing,
   clipboard: Item? = none,
-  is_print_due: Bool = false,
+  // The leaflet that's to be printed, as it was when its flags were checked.
+  due_print: Frozen<Leaflet>? = none,
   past: List<Version> = [],
   future: List<Version> = [],
   // All the steps of one move or resize are undone together.
@@ -58,7 +59,14 @@ pub type App {
 
   claim if @clipboard is some(item) { not item.area.is_empty() }
 
+  // Only `confirm_print` lets a leaflet with flags go to print.
+  claim every method except [confirm_print] {
+    @due_print == old @due_print or not (@due_print is some(due) and due.flags.size > 0)
+  }
+
 pub fn App.new(take design: Design) -> App {
+  claim result.leaflet.design == design and result.due_print is none
+
   cursor = design.sheet.area().middle()
   var app = App { leaflet: Frozen.of(Leaflet(design)), cursor }
   app.point_at(cursor)
@@ -129,20 +137,28 @@ pub fn App.use_sheet(edit self, sheet: Sheet) {
 
 // If anything is flagged, the user has to see that first.
 pub fn App.ask_to_print(edit self) {
+  claim @due_print == @leaflet or @mode is :confirming_print
+
   if report.warnings(@leaflet.value).is_empty() {
-    @confirm_print()
+    @due_print = @leaflet
   } else {
     @mode = :confirming_print
   }
 }
 
 pub fn App.confirm_print(edit self) {
+  claim @due_print == old @leaflet
+
   @finish()
-  @is_print_due = true
+  @due_print = @leaflet
 }
 
-// Returns true once for each print that was asked for. The caller writes the file.
-pub fn App.take_print_request(edit self) -> Bool { replace(edit @is_print_due, false) }
+// Returns the leaflet once for each print that was asked for. The caller writes the file.
+pub fn App.take_print_request(edit self) -> Frozen<Leaflet>? {
+  claim result == old @due_print and @due_print is none
+
+  @due_print.take()
+}
 
 pub fn App.open_help(edit self) { @mode = :reading_help }
 

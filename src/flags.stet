@@ -33,7 +33,7 @@ spec fn covers(area: Rect, place: Point) -> Bool {
 }
 
 // If two areas have any place in common, they have this one.
-spec fn share_paper(one: Rect, other: Rect) -> Bool {
+pub spec fn share_paper(one: Rect, other: Rect) -> Bool {
   place = Point { x: max(one.x.start, other.x.start), y: max(one.y.start, other.y.start) }
   covers(one, place) and covers(other, place)
 }

@@ -1,6 +1,6 @@
 // A design, with all that's worked out from it.
 import ./design { Design }
-import ./flags { Flag, flags_for }
+import ./flags { Flag, flags_for, share_paper }
 import ./layout { Layout }
 
 // It can only be built whole, so its layout and its flags are never out of date.
@@ -10,6 +10,15 @@ pub type Leaflet {
   pub readonly flags: List<Flag>,
 }
   claim @layout == Layout(@design.sheet, @design.folds)
+  claim @flags == flags_for(@design.items, @layout)
+
+  // An item is flagged as behind a coupon just when it's essential, and some of it is there.
+  claim every position, item in @design.items {
+    @flags.has(Flag { item: position, problem: :behind_coupon })
+      == (item.is_essential and any coupon in @design.items {
+        coupon.kind is :coupon and coupon.side != item.side and share_paper(coupon.area, item.area)
+      })
+  }
 
 pub fn Leaflet.new(take design: Design) -> Leaflet {
   layout = Layout(design.sheet, design.folds)

@@ -22,6 +22,10 @@ const time_to_stop = 5s
 
 const save_delay = 250ms
 
+// A print is only made by `save_print`, and only the dialog that lists the flags can confirm one.
+claim never uses printing.pdf except [save_print]
+claim never uses App.confirm_print except [view.print_dialog]
+
 type Failure { message: LogLine }
 
 // `saved` is the design that the folder holds.
@@ -60,11 +64,18 @@ fn autosave(folder: Path, edit state: State) {
   if replace(edit state.is_save_failing, false) { state.app.say("Saved.") }
 }
 
+// Saves a print if one has been asked for.
 fn save_print(folder: Path, edit app: App) {
-  contents = printing.pdf(app.leaflet.design.items, app.leaflet.layout)
+  claim before io.save(_, contents, _) {
+    last App.take_print_request returned some(due)
+      and contents == printing.pdf(due.design.items, due.layout).bytes
+  }
+
+  leaflet = app.take_print_request() else return
+  contents = printing.pdf(leaflet.design.items, leaflet.layout)
   io.save("{folder}/print.pdf", contents) catch e { return app.say("The print isn't saved: {e}") }
 
-  edge = printing.flip_edge(app.leaflet.design.sheet)
+  edge = printing.flip_edge(leaflet.design.sheet)
   app.say("Saved print.pdf. Print it at actual size, two-sided, flipped on the {edge} edge.")
 }
 
@@ -101,7 +112,7 @@ fn edit_on_screen(folder: Path, edit state: State) -> ui.Ending {
     ui.run(edit state, options, (edit draft, edit provider) => with ui.View = edit provider {
       view.show(edit draft.app)
       autosave(folder, edit draft)
-      if draft.app.take_print_request() { save_print(folder, edit draft.app) }
+      save_print(folder, edit draft.app)
     })
   })
 

@@ -1,5 +1,6 @@
 // Says in words what the program has worked out.
 import unicode
+import ./flags { Flag }
 import ./folding { Fold }
 import ./geometry { Axis, Rect, Span, in_mm }
 import ./items { Item }
@@ -89,12 +90,18 @@ fn trimming(layout: Layout) -> List<Text> {
   })
 }
 
+pub fn flag_line(flag: Flag, leaflet: Leaflet) -> Text {
+  "{item_name(leaflet.design.items[flag.item])} {flag.problem.message}."
+}
+
 // Everything that should be put right before printing.
 pub fn warnings(leaflet: Leaflet) -> List<Text> {
+  // Each flag has a line.
+  claim result.size >= leaflet.flags.size
+  claim every position, flag in leaflet.flags { result[position] == flag_line(flag, leaflet) }
+
   layout = leaflet.layout
-  var lines = leaflet.flags.map(
-    flag => "{item_name(leaflet.design.items[flag.item])} {flag.problem.message}."
-  )
+  var lines = leaflet.flags.map(flag => flag_line(flag, leaflet))
   for position in layout.unmade_folds {
     lines.push("Fold {position + 1} is too near an edge or another crease, so it isn't made.")
   }

@@ -244,6 +244,15 @@ fn sheet_dialog(edit app: App, offered: Sheet) {
 }
 
 fn print_dialog(edit app: App) {
+  // A print is only confirmed by `y`, in a dialog that lists every flag of the same leaflet.
+  claim before App.confirm_print(confirming) {
+    last ui.is_pressed(key: :char('y')) returned true and every flag in confirming.leaflet.flags {
+      any ui.text(line) returned _ {
+        line == "! {report.flag_line(flag, confirming.leaflet.value)}"
+      }
+    }
+  }
+
   ui.dialog("print", "Save it for printing, despite these flags?", width: :fixed(68), () => {
     hints("y save it anyway  Esc go back")
     for warning in report.warnings(app.leaflet.value) {

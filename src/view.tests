@@ -312,3 +312,51 @@ test "the sidebar has all of the selected text, where the picture has no room fo
   screen = screen_after(letter_fold + "tGentle care for all the family, even on Saturdays\r")
   expect screen.contains("Saturdays")
 }
+
+// Each of these numbered items is essential, and behind the same coupon.
+fn with_flags(count: Int) -> App {
+  var design = Design()
+  design.add_item(Item { kind: :coupon, side: :front, area: design.sheet.area(), view: View {} })
+  for number in 0..count {
+    design.add_item(Item {
+      kind: :text,
+      text: "Phone {number}",
+      side: :back,
+      area: Rect.at(number / 20 * 500, number % 20 * 100, 500, 100),
+      view: View { is_turned: true },
+      is_essential: true,
+    })
+  }
+
+  App(design)
+}
+
+const page_down = "\x1b[6~"
+
+test "every flag can be read before printing, even if there are more than fit" {
+  count = each(1, 21, 22, 60)
+  var app = with_flags(count), session = ui.Session.new((80, 24)), seen = ""
+  for keys in ["p", page_down, page_down, page_down] {
+    session.send_keys(keys, uses_alt: false)
+    seen.add(render(edit session, edit app).text())
+    expect app.take_print_request() is none
+  }
+
+  for number in 0..count {
+    expect seen.contains("! Text \"Phone {number}\" is essential, but on the back of a coupon.")
+  }
+
+  session.send_keys("y", uses_alt: false)
+  _ = render(edit session, edit app)
+  expect app.take_print_request() == app.leaflet and app.take_print_request() is none
+}
+
+test "a fold that can't be made holds up a print too, and only y lets it go" {
+  keys = "hl" + up.repeat(20) + "\rp"
+  expect screen_after(keys).contains("! Fold 1 is too near an edge or another crease, so it isn't")
+  var refused = app_after(keys + each("", "p", "\r", "n", " ", escape))
+  expect refused.take_print_request() is none
+
+  var confirmed = app_after(keys + "y")
+  expect confirmed.take_print_request() is not none
+}

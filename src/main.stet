@@ -26,6 +26,10 @@ const save_delay = 250ms
 claim never uses printing.pdf except [save_print]
 claim never uses App.confirm_print except [view.print_dialog]
 
+// Nothing is saved until the folder is locked, and its design has been read or found missing.
+claim before io.save(_, _, _) { claim_folder returned _ and load returned _ }
+claim never uses files except [files.read, io.save, io.make_folders, io.lock]
+
 type Failure { message: LogLine }
 
 // `saved` is the design that the folder holds.
@@ -35,7 +39,15 @@ fn State.has_changes(self) -> Bool { @app.leaflet.design != @saved.value }
 
 fn design_file(folder: Path) -> Path { "{folder}/design.json" }
 
+fn design_text(design: Design) -> Text { json.pretty(json.encode(design)) + "\n" }
+
 fn load(folder: Path) -> Design {
+  // A new design is only started if there's no file at all.
+  claim if succeeds {
+    (any io.read(_, _) returned contents { json.decode_saved<Design>(contents) == result })
+      or io.read failed io.Error { reason: :missing, .. }
+  }
+
   bytes = io.read(design_file(folder)) catch e {
     if e.reason is :missing { return Design() }
     fail Failure { message: "can't read the design: {e}" }
@@ -47,8 +59,17 @@ fn load(folder: Path) -> Design {
 }
 
 fn save(folder: Path, edit state: State) {
+  // The design only counts as saved once it has been written.
+  claim state.app == old state.app
+  claim if fails { state.saved == old state.saved }
+  claim if succeeds {
+    state.saved.value == state.app.leaflet.design and any io.save(path, contents, _) returned _ {
+      path == design_file(folder) and contents == design_text(state.saved.value).bytes
+    }
+  }
+
   design = state.app.leaflet.design
-  io.save(design_file(folder), json.pretty(json.encode(design)) + "\n")
+  io.save(design_file(folder), design_text(design))
   state.saved = Frozen.of(design)
 }
 
@@ -92,6 +113,10 @@ fn claim_folder(folder: Path) -> io.Lock {
 }
 
 fn run(folder: Path) -> ui.Ending {
+  // However the editing ends, what's left is saved.
+  claim after edit_on_screen(_, _) returned _ { save_at_exit called }
+  claim after edit_on_screen(_, _) failed _ { save_at_exit called }
+
   _lock = claim_folder(folder)
   design = load(folder)
   var state = State { app: App(design), saved: Frozen.of(design) }
@@ -122,6 +147,8 @@ fn edit_on_screen(folder: Path, edit state: State) -> ui.Ending {
 }
 
 fn save_at_exit(folder: Path, edit state: State) {
+  claim if succeeds { state.saved.value == state.app.leaflet.design } else { Console.print called }
+
   // Text that was still being typed is kept too.
   state.app.accept_draft()
   if not state.has_changes() { return }

@@ -80,7 +80,9 @@ test "a file that isn't a valid design is left alone" with scenarios {
   scenarios.run(main, autostart: false, () => {
     item = `"kind":"text","side":"front","area":{"x":{"start":0,"end":10},"y":{"start":0,"end":10}}`
     damaged = each(
+      "",
       "shopping list",
+      `{"folds":[`,
       `{"name":"another program's file"}`,
       `{"folds":[{"axis":"x","at":9999,"flap":"first","way":"over"}]}`,
       `{"items":[{` + item + `,"view":{"stage":1}}]}`,
@@ -90,6 +92,60 @@ test "a file that isn't a valid design is left alone" with scenarios {
     editor = start_command("mailer", has_terminal: true)
     press(editor, "vq", "isn't a valid design")
     expect editor.wait_for_exit(2s) == 1 and read_file("mailer/design.json") == damaged
+  })
+}
+
+test "a design that can't be read is left alone" with scenarios {
+  scenarios.run(main, autostart: false, () => {
+    write_file("mailer/design.json", "\{}")
+    main_host().edit_disk(disk => disk.denied = ["mailer/design.json"])
+    editor = start_command("mailer", has_terminal: true)
+    press(editor, "vq", "can't read the design")
+    expect editor.wait_for_exit(2s) == 1
+
+    main_host().edit_disk(disk => disk.denied = [])
+    expect read_file("mailer/design.json") == "\{}"
+  })
+}
+
+test "a file that's named as the folder is left alone" with scenarios {
+  scenarios.run(main, autostart: false, () => {
+    write_file("mailer", "shopping list")
+    editor = start_command("mailer", has_terminal: true)
+    press(editor, "vq", "can't make the folder")
+    expect editor.wait_for_exit(2s) == 1 and read_file("mailer") == "shopping list"
+  })
+}
+
+fn disk_changes() -> Int {
+  var count = 0
+  main_host().edit_disk(disk => count = disk.changes_tried)
+  count
+}
+
+test "whichever step of a save fails, the file stays whole and the work is saved" with scenarios {
+  scenarios.run(main, autostart: false, () => {
+    editor = open_editor()
+    before = disk_changes()
+    editor.type_text("v")
+    _ = tasks.sleep(1s)
+    steps = disk_changes() - before
+    expect steps > 0
+
+    step = each(0..steps)
+    main_host().edit_disk(disk => disk.failing_changes = [step])
+    editor.type_text("h")
+
+    // One step only copies the old file's permissions, and a save goes on without that.
+    expect becomes_true(
+      400ms,
+      () => screen(editor).contains("Not saved") or saved_fold_count() == 2,
+    )
+    expect saved_fold_count() is some(1 | 2)
+    _ = tasks.sleep(1s)
+    expect not screen(editor).contains("Not saved")
+    scenarios.power_loss()
+    expect saved_fold_count() == 2
   })
 }
 

@@ -1,6 +1,8 @@
+import random
 import ./folding { Fold }
 import ./samples { horizontal, letter_fold, vertical }
 import ./sheet { Sheet }
+import ./slivers { Model, drawn_item, drawn_model, pick }
 
 const flat_back = View { stage: 0, is_turned: true }
 
@@ -85,4 +87,26 @@ test "text that can't be printed as it's written is flagged" {
 test "a coupon in the middle of the sheet is flagged, and the worst flag comes first" {
   island = Item { ..coupon, area: Rect.at(500, 500, 600, 600) }
   expect problems([island, phone_at(600, 600)]) == [(1, :behind_coupon), (0, :not_at_edge)]
+}
+
+// Whether the model shows all of this area on the item's side.
+fn is_in_sight(model: Model, view: View, item: Item, area: Rect) -> Bool {
+  sights = model.sights(view, model.paper()).filter(sight => sight.side == item.side)
+  sights.sum(sight => sight.on_sheet().common(area).surface()) == area.surface()
+}
+
+// The item is nudged and may change its view, which is what changing the folds does to it.
+test "an item is flagged just when a model of slivers hides it or cuts it" (seed: u64) {
+  var rng = random.new(seed)
+  model = drawn_model(edit rng)
+  var item = drawn_item(edit rng, model, "", 0) else return
+  item.area = item.area.inset(-pick(edit rng, [0, 10, 11, 41, 150])).common(model.sheet.area())
+  if rng.chance(0.3) { item.view = pick(edit rng, model.views()) }
+
+  found = flags_for([item], Layout(model.sheet, model.folds)).map(flag => flag.problem)
+  kept = item.text_area().common(model.paper())
+  is_outward = model.views()[..2].any(view => is_in_sight(model, view, item, kept))
+  expect found.has(:hidden) == not is_in_sight(model, item.view, item, kept)
+  expect found.has(:cut_off) == (kept != item.text_area())
+  expect found.has(:not_outside) == (item.kind is :address and not is_outward)
 }

@@ -42,8 +42,7 @@ proof fn pieces_agree(pieces: [Leaf], packet: Packet, fold: Fold, hinge: Int) {
           is some(second) {
       prove agree(first, second, :x) and agree(first, second, :y)
       prove agree(second, first, :x) and agree(second, first, :y)
-      prove agree(one, other, fold.axis.other()) by { cases fold.axis }
-      prove agree(one, other, fold.axis) by { cases fold.axis }
+      prove agree(one, other, fold.axis)
     }
   }
 }

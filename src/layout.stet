@@ -82,8 +82,6 @@ pub fn Layout.new(sheet: Sheet, folds: [Fold]) -> Layout {
   for position, fold in folds {
     invariant packets.size == position and packet.sheet == sheet
     invariant every each in packets { each.sheet == sheet }
-    invariant (if position == 0 { packet } else { packets[0] }) == Packet.flat(sheet)
-    invariant every fit in tight_fits { 0 < fit.tuck.excess <= 120 }
     invariant every unmade in unmade_folds { unmade < position }
     invariant every done in 0..position {
       unmade_folds.has(done) == not packets[done].can_fold(folds[done])

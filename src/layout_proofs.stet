@@ -24,13 +24,10 @@ proof fn ends_alike(packet: Packet, panels: Panels, axis: Axis, leaf: Leaf, stri
     prove packet.has_crease(axis, strip.end)
   }
 
-  prove span.end <= strip.end
   if span.end < packet.sheet.length(axis) {
     spec place = if axis is :x { Point { x: span.end, y: 0 } } else { Point { x: 0, y: span.end } }
-    prove packet.sheet.area().has(place)
     prove any next in packet.leaves { next.area.has(place) }
     prove packet.has_crease(axis, span.end)
-    prove any next in strips { next.start == span.end }
   }
 }
 
@@ -40,8 +37,6 @@ proof fn panel_is_a_leaf(packet: Packet, panels: Panels, column: Span, row: Span
   claim any leaf in packet.leaves { leaf.area.x == column and leaf.area.y == row }
 
   spec corner = Point { x: column.start, y: row.start }
-  prove packet.sheet.area().has(corner)
-  prove any leaf in packet.leaves { leaf.area.has(corner) }
   if packet.leaves.first_where(leaf => leaf.area.has(corner)) is some(found) {
     ends_alike(packet, panels, :x, found, column)
     ends_alike(packet, panels, :y, found, row)
@@ -67,6 +62,8 @@ proof fn leaves_are_panels(packet: Packet, panels: Panels) {
     panels.columns.has(leaf.area.x) and panels.rows.has(leaf.area.y)
   } by {
     leaf_is_a_strip(packet, panels, :x, leaf)
+
+    // The same goes for its row.
     leaf_is_a_strip(packet, panels, :y, leaf)
   }
 

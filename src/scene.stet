@@ -43,24 +43,16 @@ pub fn Scene.new(packet: Packet, view: View, paper: Rect) -> Scene {
     packet.leaves.map(leaf => view.pose(Leaf { ..leaf, area: leaf.area.common(paper) }))
   if not view.is_turned { nearest_first.reverse() }
 
-  prove every seen in nearest_first {
-    seen.area.is_empty() or any leaf in packet.leaves { view.has_part(leaf, seen) }
-  }
-
   var outline = nearest_first[0].on_table()
   for leaf in nearest_first { outline = outline.around(leaf.on_table()) }
 
   var uncovered: List<Rect> = [outline], leaves = List<Leaf>(), patches = List<Leaf>()
   for leaf in nearest_first {
-    invariant view.has_parts(packet, patches)
-
     place = leaf.on_table()
     if not uncovered.any(gap => gap.overlaps(place)) { continue }
 
     leaves.push(leaf)
     for gap in uncovered.filter(each => each.overlaps(place)) {
-      invariant view.has_parts(packet, patches)
-
       patches.push(Leaf { area: leaf.pose.inverse().apply(gap.common(place)), pose: leaf.pose })
     }
 

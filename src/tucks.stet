@@ -35,8 +35,6 @@ pub fn tucks_for(packet: Packet, fold: Fold) -> List<Tuck> {
   // A leaf is inside the fold if one that's further out bends around it.
   var wrapped = List<Span>(), tucks = List<Tuck>()
   for leaf in outermost_first {
-    invariant every found in tucks { found.axis == fold.axis and 0 < found.excess <= 120 }
-
     extent = leaf.on_table().along(across)
     if leaf.bends_at(fold.axis, hinge) {
       wrapped.push_unique(extent)
@@ -109,9 +107,7 @@ fn trimmed_span(sheet: Sheet, axis: Axis, tucks: [Tuck]) -> Span {
 
   length = sheet.length(axis)
   var start = 0, end = length
-  for done, each_tuck in tucks {
-    invariant is_trimmed_for(Span { start, end }, sheet, axis, tucks[..done])
-
+  for each_tuck in tucks {
     if each_tuck.axis != axis { continue }
     if each_tuck.edge == 0 { start = max(start, each_tuck.excess) }
     if each_tuck.edge == length { end = min(end, length - each_tuck.excess) }

@@ -1,7 +1,7 @@
 import random
 import ./folding { Fold }
 import ./samples { horizontal, letter_fold, vertical }
-import ./sheet { Sheet }
+import ./sheet { Sheet, Side }
 import ./slivers { Model, drawn_item, drawn_model, pick }
 
 const flat_back = View { stage: 0, is_turned: true }
@@ -89,10 +89,13 @@ test "a coupon in the middle of the sheet is flagged, and the worst flag comes f
   expect problems([island, phone_at(600, 600)]) == [(1, :behind_coupon), (0, :not_at_edge)]
 }
 
-// Whether the model shows all of this area on the item's side.
+fn shown_surface(model: Model, view: View, side: Side, area: Rect) -> Int {
+  sights = model.sights(view, model.paper()).filter(sight => sight.side == side)
+  sights.sum(sight => sight.on_sheet().common(area).surface())
+}
+
 fn is_in_sight(model: Model, view: View, item: Item, area: Rect) -> Bool {
-  sights = model.sights(view, model.paper()).filter(sight => sight.side == item.side)
-  sights.sum(sight => sight.on_sheet().common(area).surface()) == area.surface()
+  shown_surface(model, view, item.side, area) == area.surface()
 }
 
 // The item is nudged and may change its view, which is what changing the folds does to it.
@@ -109,4 +112,32 @@ test "an item is flagged just when a model of slivers hides it or cuts it" (seed
   expect found.has(:hidden) == not is_in_sight(model, item.view, item, kept)
   expect found.has(:cut_off) == (kept != item.text_area())
   expect found.has(:not_outside) == (item.kind is :address and not is_outward)
+}
+
+test "text is flagged just when the model's reader first meets it upside down" (seed: u64) {
+  var rng = random.new(seed)
+  model = drawn_model(edit rng)
+  item = drawn_item(edit rng, model, "", 0) else return
+  first_view = model.views().first_where(view => {
+    shown_surface(model, view, item.side, item.area) * 10 > item.area.surface()
+  }) else panic("the flat sheet shows everything")
+
+  // The top of the sheet is above its foot, unless the paper hangs upside down.
+  [as_placed, as_met] = [item.view, first_view].map(view => {
+    model.position(view, :y, item.area.y.start) < model.position(view, :y, item.area.y.end - 1)
+  }) else panic("there are two views")
+
+  found = flags_for([item], Layout(model.sheet, model.folds)).map(flag => flag.problem)
+  expect found.has(:inverted) == (as_placed != as_met)
+}
+
+test "a coupon may reach any edge, even one that's trimmed, but not stop short of it" {
+  // The right edge is trimmed to 295 mm.
+  expect problems([Item { ..coupon, area: Rect.at(2370, 700, 600, 600) }]) == []
+
+  (left, top, gap_x, gap_y) =
+    each((0, 700, 1, 0), (1200, 0, 0, 1), (2350, 700, -1, 0), (1200, 1500, 0, -1))
+  expect problems([Item { ..coupon, area: Rect.at(left, top, 600, 600) }]) == []
+  expect problems([Item { ..coupon, area: Rect.at(left + gap_x, top + gap_y, 600, 600) }])
+    == [(0, :not_at_edge)]
 }

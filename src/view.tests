@@ -1,6 +1,6 @@
 // A Session runs the view with no terminal.
 import ./design { Design }
-import ./geometry { Rect }
+import ./geometry { Rect, Span }
 import ./items { Item }
 import ./scene { View }
 
@@ -196,6 +196,13 @@ test "a pasted item is upright in the view where it's pasted" {
   [item] = app.leaflet.design.items else panic("there's one item")
   expect item.view == View { stage: 1 } and item.prints_upside_down(app.leaflet.layout)
   expect app.leaflet.flags.is_empty()
+}
+
+test "a pasted item crosses a crease only if it's too large for the panel" {
+  wide = items_after("twide\rx" + letter_fold + "y")[0].area
+  expect wide.x.length() == 2870
+  small = items_after("a\rx" + letter_fold + "y")[0].area
+  expect small.x == Span { start: 140, end: 990 }
 }
 
 test "the keys for an item say so if there isn't one" {

@@ -42,6 +42,8 @@ fn design_file(folder: Path) -> Path { "{folder}/design.json" }
 fn design_text(design: Design) -> Text { json.pretty(json.encode(design)) + "\n" }
 
 fn load(folder: Path) -> Design {
+  claim before io.read(path, _) { path == design_file(folder) }
+
   // A new design is only started if there's no file at all.
   claim if succeeds {
     (any io.read(_, _) returned contents { json.decode_saved<Design>(contents) == result })

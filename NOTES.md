@@ -26,6 +26,7 @@
   it by 10 mm or less stays flat. It sticks out, or needs trimming if it's inside the fold.
 - A fold within 10 mm of an edge or another crease, or across a strip that reaches no more than
   10 mm either side, can't be added. If later edits make one so, it's flagged and isn't made.
+  Those lengths are measured before any trimming.
 - Paper inside a fold has to stop 2 mm short of the crease. If what's in the way is a crease and not
   an edge, it can't be cut, so it's flagged. Otherwise the paper's thickness is ignored.
 - A panel counts as seen in a view if more than a tenth of it shows. It's listed as printing upside
@@ -38,7 +39,7 @@
   text prints. A coupon prints with a dashed border, and is flagged unless it reaches an edge.
 - An item grows taller to hold its text where there's room. Lines that still don't fit are flagged,
   and aren't printed. A character that the font lacks prints as a question mark.
-- Flags don't stop a print, but they're shown first.
+- Flags don't stop a print, but they're shown first. Page Down reaches any that don't fit.
 - The paper is A5, A4, A3, Letter, Legal or Tabloid, either way up. Changing it stretches the folds
   and the items, but not the size of the text.
 - One copy of the program at a time can open a folder. If the design can't be saved at the end, it's

@@ -209,3 +209,11 @@ test "half-typed text is kept when the terminal is closed" with scenarios {
     expect read_file("mailer/design.json") is some(saved) and saved.contains("A long paragraph")
   })
 }
+
+test "Alt-Backspace doesn't throw away what's being typed" with scenarios {
+  scenarios.run(main, autostart: false, () => {
+    editor = open_editor()
+    press(editor, "tOpen on Saturdays too", "Open on Saturdays too")
+    press(editor, "\x1b\x7f\r", "Text \"Open on Saturdays")
+  })
+}

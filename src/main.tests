@@ -217,3 +217,24 @@ test "Alt-Backspace doesn't throw away what's being typed" with scenarios {
     press(editor, "\x1b\x7f\r", "Text \"Open on Saturdays")
   })
 }
+
+// Every ASCII key but Enter, Esc, Ctrl-C and Ctrl-Z, and then those and Enter with Alt.
+fn keys_for_typing() -> List<Text> {
+  keys = List.filled_by(128, code => "{Char(u8(code))}")
+  plain = keys.filter(key => not "\r\x1b\x03\x1a".contains(key))
+  plain + plain.map(key => "\x1b{key}") + ["\x1b\r"]
+}
+
+test "no key but Enter or Esc ends the typing, with Alt or without" with scenarios {
+  scenarios.run(main, autostart: false, () => {
+    editor = open_editor()
+    press(editor, "tKeep this\n", "Keep this")
+    for key in keys_for_typing() {
+      editor.type_text(key)
+      _ = tasks.sleep(100ms)
+      expect screen(editor).contains("Esc cancel")
+    }
+
+    press(editor, "\x1b", "t text")
+  })
+}

@@ -21,7 +21,7 @@ fn render(edit session: ui.Session, edit app: App) -> tui.Frame {
 // Returns the state and the screen after these keys are typed.
 fn typing(keys: Str) -> (App, Text) {
   var app = App(Design()), session = ui.Session.new((80, 24))
-  session.send_keys(keys, uses_alt: false)
+  session.send_keys(keys)
   screen = render(edit session, edit app).text()
   (app, screen)
 }
@@ -277,7 +277,7 @@ test "whatever is typed, it draws, keeps text upright, and can undo it all" (
 ) {
   var app = App(Design()), session = ui.Session.new((columns, rows / 3 + 1))
   for choice in choices.first_items(40) {
-    session.send_keys(gestures[Int(choice) % gestures.size], uses_alt: false)
+    session.send_keys(gestures[Int(choice) % gestures.size])
     _ = render(edit session, edit app)
 
     // Unless it's flagged as hidden, all of an item's text is the same way up in its own view.
@@ -344,7 +344,7 @@ test "every flag can be read before printing, even if there are more than fit" {
   count = each(1, 21, 22, 60)
   var app = with_flags(count), session = ui.Session.new((80, 24)), seen = ""
   for keys in ["p", page_down, page_down, page_down] {
-    session.send_keys(keys, uses_alt: false)
+    session.send_keys(keys)
     seen.add(render(edit session, edit app).text())
     expect app.take_print_request() is none
   }
@@ -353,7 +353,7 @@ test "every flag can be read before printing, even if there are more than fit" {
     expect seen.contains("! Text \"Phone {number}\" is essential, but on the back of a coupon.")
   }
 
-  session.send_keys("y", uses_alt: false)
+  session.send_keys("y")
   _ = render(edit session, edit app)
   expect app.take_print_request() == app.leaflet and app.take_print_request() is none
 }

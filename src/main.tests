@@ -238,3 +238,12 @@ test "no key but Enter or Esc ends the typing, with Alt or without" with scenari
     press(editor, "\x1b", "t text")
   })
 }
+
+test "Ctrl-C doesn't delete an item that's been cleared for retyping" with scenarios {
+  scenarios.run(main, autostart: false, () => {
+    editor = open_editor()
+    editor.type_text("tOpening hours\r\r\x15\x03")
+    expect editor.wait_for_exit(2s) == 130
+    expect read_file("mailer/design.json") is some(saved) and saved.contains("Opening hours")
+  })
+}

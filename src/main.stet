@@ -151,6 +151,12 @@ fn edit_on_screen(folder: Path, edit state: State) -> ui.Ending {
 fn save_at_exit(folder: Path, edit state: State) {
   claim if succeeds { state.saved.value == state.app.leaflet.design } else { Console.print called }
 
+  // Stopping can't be undone, so it never deletes an item or leaves one without its text.
+  claim every position, item in (old state).app.leaflet.design.items {
+    state.app.leaflet.design.items.get(position) is some(kept)
+      and (item.text.is_empty() or not kept.text.is_empty())
+  }
+
   // Text that was still being typed is kept too.
   state.app.accept_draft()
   if not state.has_changes() { return }

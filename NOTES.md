@@ -42,5 +42,6 @@
 - Flags don't stop a print, but they're shown first. Page Down reaches any that don't fit.
 - The paper is A5, A4, A3, Letter, Legal or Tabloid, either way up. Changing it stretches the folds
   and the items, but not the size of the text.
+- If the program is stopped while text is being typed, that text is kept, unless it's empty.
 - One copy of the program at a time can open a folder. If the design can't be saved at the end, it's
   printed on the terminal.

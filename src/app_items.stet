@@ -109,6 +109,11 @@ pub fn App.accept_draft(edit self) {
   }
 }
 
+// The user hasn't confirmed the draft, so an empty one changes nothing.
+pub fn App.rescue_draft(edit self) {
+  if not tidied(@draft).is_empty() { @accept_draft() }
+}
+
 // Pasted text may have a byte-order mark, tabs, carriage returns, and accents that are apart from
 // their letters.
 fn tidied(typed: Str) -> Text {

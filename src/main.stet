@@ -158,7 +158,7 @@ fn save_at_exit(folder: Path, edit state: State) {
   }
 
   // Text that was still being typed is kept too.
-  state.app.accept_draft()
+  state.app.rescue_draft()
   if not state.has_changes() { return }
   save(folder, edit state) catch e {
     Console.print(json.encode(state.app.leaflet.design))

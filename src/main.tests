@@ -123,16 +123,22 @@ fn disk_changes() -> Int {
   count
 }
 
+// Saves a design with one fold, and returns how many changes to the disk it takes to replace it.
+fn save_first_fold(editor: HostProcess) -> Int {
+  editor.type_text("v")
+  _ = tasks.sleep(1s)
+  before = disk_changes()
+  editor.type_text("ld\r")
+  _ = tasks.sleep(1s)
+  steps = disk_changes() - before
+  expect steps > 0
+  steps
+}
+
 test "whichever step of a save fails, the file stays whole and the work is saved" with scenarios {
   scenarios.run(main, autostart: false, () => {
     editor = open_editor()
-    before = disk_changes()
-    editor.type_text("v")
-    _ = tasks.sleep(1s)
-    steps = disk_changes() - before
-    expect steps > 0
-
-    step = each(0..steps)
+    step = each(0..save_first_fold(editor))
     main_host().edit_disk(disk => disk.failing_changes = [step])
     editor.type_text("h")
 
@@ -146,6 +152,18 @@ test "whichever step of a save fails, the file stays whole and the work is saved
     expect not screen(editor).contains("Not saved")
     scenarios.power_loss()
     expect saved_fold_count() == 2
+  })
+}
+
+test "an undo is saved, whichever step of the save before it failed" with scenarios {
+  scenarios.run(main, autostart: false, () => {
+    editor = open_editor()
+    step = each(0..save_first_fold(editor))
+    main_host().edit_disk(disk => disk.failing_changes = [step])
+    editor.type_text("lx")
+    _ = tasks.sleep(300ms)
+    editor.type_text("uq")
+    expect editor.wait_for_exit(2s) == 0 and saved_fold_count() == 1
   })
 }
 

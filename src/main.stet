@@ -63,11 +63,15 @@ fn load(folder: Path) -> Design {
 fn save(folder: Path, edit state: State) {
   // The design only counts as saved once it has been written.
   claim state.app == old state.app
-  claim if fails { state.saved == old state.saved }
   claim if succeeds {
     state.saved.value == state.app.leaflet.design and any io.save(path, contents, _) returned _ {
       path == design_file(folder) and contents == design_text(state.saved.value).bytes
     }
+  }
+
+  // A save that fails may still have replaced the file, so no later edit or undo counts as saved.
+  claim if fails {
+    every app: App { State { ..state, app }.has_changes() }
   }
 
   design = state.app.leaflet.design

@@ -32,10 +32,10 @@ claim never uses files except [files.read, io.save, io.make_folders, io.lock]
 
 type Failure { message: LogLine }
 
-// `saved` is the design that the folder holds.
-type State { app: App, saved: Frozen<Design>, is_save_failing: Bool = false }
+// `saved` is the design that the folder holds. After a save fails, that isn't known.
+type State { app: App, saved: Frozen<Design>? }
 
-fn State.has_changes(self) -> Bool { @app.leaflet.design != @saved.value }
+fn State.has_changes(self) -> Bool { @saved?.value != @app.leaflet.design }
 
 fn design_file(folder: Path) -> Path { "{folder}/design.json" }
 
@@ -64,8 +64,8 @@ fn save(folder: Path, edit state: State) {
   // The design only counts as saved once it has been written.
   claim state.app == old state.app
   claim if succeeds {
-    state.saved.value == state.app.leaflet.design and any io.save(path, contents, _) returned _ {
-      path == design_file(folder) and contents == design_text(state.saved.value).bytes
+    state.saved?.value == state.app.leaflet.design and any io.save(path, contents, _) returned _ {
+      path == design_file(folder) and contents == design_text(state.app.leaflet.design).bytes
     }
   }
 
@@ -75,6 +75,7 @@ fn save(folder: Path, edit state: State) {
   }
 
   design = state.app.leaflet.design
+  state.saved = none
   io.save(design_file(folder), design_text(design))
   state.saved = Frozen.of(design)
 }
@@ -83,12 +84,9 @@ fn save(folder: Path, edit state: State) {
 fn autosave(folder: Path, edit state: State) {
   if not (state.has_changes() and ui.every("save", save_delay)) { return }
 
-  save(folder, edit state) catch e {
-    state.is_save_failing = true
-    return state.app.say("Not saved: {e}")
-  }
-
-  if replace(edit state.is_save_failing, false) { state.app.say("Saved.") }
+  was_failing = state.saved is none
+  save(folder, edit state) catch e { return state.app.say("Not saved: {e}") }
+  if was_failing { state.app.say("Saved.") }
 }
 
 // Saves a print if one has been asked for.
@@ -153,7 +151,7 @@ fn edit_on_screen(folder: Path, edit state: State) -> ui.Ending {
 }
 
 fn save_at_exit(folder: Path, edit state: State) {
-  claim if succeeds { state.saved.value == state.app.leaflet.design } else { Console.print called }
+  claim if succeeds { state.saved?.value == state.app.leaflet.design } else { Console.print called }
 
   // Stopping can't be undone, so it never deletes an item or leaves one without its text.
   claim every position, item in (old state).app.leaflet.design.items {

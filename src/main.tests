@@ -210,6 +210,14 @@ test "p saves the print, but asks first if anything is flagged" with scenarios {
   })
 }
 
+test "soft hyphens that are pasted from a web page don't print" with scenarios {
+  scenarios.run(main, autostart: false, () => {
+    editor = open_editor()
+    press(editor, "t\x1b[200~Ortho\u{ad}don\u{ad}tics\x1b[201~\rp", "Saved print.pdf")
+    expect read_file("mailer/print.pdf") is some(print) and print.contains("(Orthodontics)")
+  })
+}
+
 test "it says so if the print can't be saved" with scenarios {
   scenarios.run(main, autostart: false, () => {
     editor = open_editor()

@@ -52,6 +52,16 @@ test "Western European letters have codes, and others don't" {
   expect code_for('Ł') is none and code_for('歯') is none and code_for('\t') is none
 }
 
+// Every code but a space's puts ink on the paper, and only a character with no code is flagged.
+test "no invisible character has a code" {
+  for number in 0..=0x10ffff {
+    char = Char.of(u32(number)) else continue
+    if char.is_unsafe_to_print() or unicode.is_default_ignorable(char) {
+      expect code_for(char) is none
+    }
+  }
+}
+
 test "widths" {
   expect regular_widths.size == 95 and bold_widths.size == 95
   expect width_of('W', false) == 944 and width_of('i', false) == 222 and width_of('m', true) == 889

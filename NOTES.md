@@ -38,7 +38,8 @@
 - An address starts out essential, and is flagged unless it shows on the closed leaflet. Only its
   text prints. A coupon prints with a dashed border, and is flagged unless it reaches an edge.
 - An item grows taller to hold its text where there's room. Lines that still don't fit are flagged,
-  and aren't printed. A character that the font lacks prints as a question mark.
+  and aren't printed. A character that the font lacks prints as a question mark. Soft hyphens are
+  dropped from text that's typed or pasted.
 - Flags don't stop a print, but they're shown first. Page Down reaches any that don't fit.
 - The paper is A5, A4, A3, Letter, Legal or Tabloid, either way up. Changing it stretches the folds
   and the items, but not the size of the text.

@@ -6,6 +6,8 @@ const extra_characters = "€ ‚ƒ„…†‡ˆ‰Š‹Œ Ž  ‘’“”•�
 
 // Returns the character's code in the font, or none if the font doesn't have it.
 pub fn code_for(char: Char) -> u8? {
+  // A soft hyphen is meant to be invisible, but its code prints a hyphen.
+  if char == '\u{ad}' { return none }
   if char is ' '..='~' | '\u{a0}'..='ÿ' { return u8(Int(char)) }
   position = try extra_characters.char_list().find(char)
   u8(128 + position)

@@ -78,6 +78,14 @@ test "text that's placed flat on a flap that folds down is flagged" {
   expect problems([phone_at(100, 100)], [horizontal(1050, :first, :over)]) == [(0, :inverted)]
 }
 
+test "text is flagged if just its first line is on a flap that folds down" {
+  across_crease = Item { ..phone_at(100, 0), area: Rect.at(100, 980, 500, 200) }
+  expect problems([across_crease], [horizontal(1050, :first, :over)]) == [(0, :inverted)]
+
+  // Only its margin is on the flap.
+  expect problems([phone_at(100, 1040)], [horizontal(1050, :first, :over)]) == []
+}
+
 test "text that can't be printed as it's written is flagged" {
   expect problems([Item { ..phone_at(100, 100), text: "one\ntwo" }]) == [(0, :too_long)]
   expect problems([Item { ..phone_at(100, 100), text: "Łódź" }]) == [(0, :unprintable)]

@@ -1,5 +1,6 @@
 import random
 import ./folding { Fold }
+import ./geometry { Axis }
 import ./samples { horizontal, letter_fold, vertical }
 import ./sheet { Sheet, Side }
 import ./slivers { Model, drawn_item, drawn_model, pick }
@@ -122,21 +123,51 @@ test "an item is flagged just when a model of slivers hides it or cuts it" (seed
   expect found.has(:not_outside) == (item.kind is :address and not is_outward)
 }
 
-test "text is flagged just when the model's reader first meets it upside down" (seed: u64) {
-  var rng = random.new(seed)
-  model = drawn_model(edit rng)
-  item = drawn_item(edit rng, model, "", 0) else return
+// `part` is some of the item, all on one panel.
+fn is_met_upside_down(model: Model, item: Item, part: Rect) -> Bool {
   first_view = model.views().first_where(view => {
-    shown_surface(model, view, item.side, item.area) * 10 > item.area.surface()
+    shown_surface(model, view, item.side, part) * 10 > part.surface()
   }) else panic("the flat sheet shows everything")
 
   // The top of the sheet is above its foot, unless the paper hangs upside down.
   [as_placed, as_met] = [item.view, first_view].map(view => {
-    model.position(view, :y, item.area.y.start) < model.position(view, :y, item.area.y.end - 1)
+    model.position(view, :y, part.y.start) < model.position(view, :y, part.y.end - 1)
   }) else panic("there are two views")
 
+  as_placed != as_met
+}
+
+test "text is flagged just when the model's reader first meets it upside down" (seed: u64) {
+  var rng = random.new(seed)
+  model = drawn_model(edit rng)
+  item = drawn_item(edit rng, model, "", 0) else return
   found = flags_for([item], Layout(model.sheet, model.folds)).map(flag => flag.problem)
-  expect found.has(:inverted) == (as_placed != as_met)
+  expect found.has(:inverted) == is_met_upside_down(model, item, item.area)
+}
+
+test "text across creases is flagged just when some of it is first met upside down" (seed: u64) {
+  var rng = random.new(seed)
+  model = drawn_model(edit rng)
+  var item = drawn_item(edit rng, model, "", 0) else return
+
+  // It spreads over the piece of paper that's flat in its view.
+  for axis in Axis.all {
+    flat = model.flats(item.view.stage, axis)
+        .first_where(each => each.contains(item.area.along(axis)))
+      else panic("it was placed on flat paper")
+    spread = item.area.inset(-pick(edit rng, [10, 11, 150, 600])).along(axis)
+    item.area = item.area.with_span(axis, spread.common(flat))
+  }
+
+  // An item that's hidden in its own view gets that flag instead.
+  shows = is_in_sight(model, item.view, item, item.text_area().common(model.paper()))
+  (columns, rows) = (model.flats(model.folds.size, :x), model.flats(model.folds.size, :y))
+  is_inverted = columns.flat_map(x => rows.map(y => Rect { x, y })).any(panel => {
+    panel.overlaps(item.text_area()) and is_met_upside_down(model, item, panel.common(item.area))
+  })
+
+  found = flags_for([item], Layout(model.sheet, model.folds)).map(flag => flag.problem)
+  expect found.has(:inverted) == (shows and is_inverted)
 }
 
 test "a coupon may reach any edge, even one that's trimmed, but not stop short of it" {

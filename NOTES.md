@@ -31,7 +31,8 @@
   an edge, it can't be cut, so it's flagged. Otherwise the paper's thickness is ignored.
 - A panel counts as seen in a view if more than a tenth of it shows. It's listed as printing upside
   down if it hangs that way in the first view where the reader sees it. An item that would be upside
-  down at first sight is flagged, and isn't turned.
+  down at first sight is flagged, and isn't turned. If it crosses creases, that goes for each
+  panel's part of it.
 - Moving or resizing an item keeps its view, and keeps it on the paper that's flat in that view.
   Pasting it places it afresh. An item's view is a count of folds, so reordering them keeps a cover's
   text in the closed view.

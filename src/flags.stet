@@ -143,7 +143,7 @@ fn own_problems(item: Item, layout: Layout) -> List<Problem> {
 
   if not layout.scene(item.view).shows_all_of(item.side, kept) {
     problems.push(:hidden)
-  } else if item.prints_upside_down(layout) != layout.is_first_seen_inverted(item.side, item.area) {
+  } else if is_inverted(item, layout) {
     problems.push(:inverted)
   }
 
@@ -157,6 +157,14 @@ fn own_problems(item: Item, layout: Layout) -> List<Problem> {
   }
 
   problems
+}
+
+// An item may cross creases, and then the reader may meet each panel's part of it in another view.
+fn is_inverted(item: Item, layout: Layout) -> Bool {
+  prints_upside_down = item.prints_upside_down(layout)
+  layout.panels.areas_under(item.text_area()).any(panel => {
+    layout.is_first_seen_inverted(item.side, panel.common(item.area)) != prints_upside_down
+  })
 }
 
 fn is_outside(item: Item, area: Rect, layout: Layout) -> Bool {

@@ -244,7 +244,8 @@ pub fn Layout.outward_faces(self) -> List<Face> {
   @faces_in(View { stage }) + @faces_in(View { stage, is_turned: true })
 }
 
-// Whether this area has to print upside down, to be upright when the reader first sees it.
+// Whether this area of one panel has to print upside down, to be upright when the reader first sees
+// it.
 pub fn Layout.is_first_seen_inverted(self, side: Side, area: Rect) -> Bool {
   @leaf_with(area.middle(), @first_sight(side, area)).is_upside_down()
 }

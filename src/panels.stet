@@ -99,6 +99,12 @@ pub fn Panels.area(self, face: Face) -> Rect {
   Rect { x: @columns[face.column], y: @rows[face.row] }
 }
 
+// Returns the area of each panel that has some of this area.
+pub fn Panels.areas_under(self, area: Rect) -> List<Rect> {
+  rows = @rows.filter(row => row.overlaps(area.y))
+  @columns.filter(column => column.overlaps(area.x)).flat_map(x => rows.map(y => Rect { x, y }))
+}
+
 pub fn Panels.face_at(self, side: Side, point: Point) -> Face? {
   column = try @columns.find_where(strip => strip.has(point.x))
   row = try @rows.find_where(strip => strip.has(point.y))

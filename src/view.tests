@@ -144,6 +144,17 @@ test "an item grows to hold its text" {
   expect app.leaflet.design.items[0].area.y.length() == 608 and app.leaflet.flags.is_empty()
 }
 
+test "text that's pasted on a narrower panel grows too" {
+  app = app_after("t" + "Open on Saturdays. ".repeat(20) + "\rx" + letter_fold + "ffy")
+  expect app.leaflet.design.items.size == 1 and app.leaflet.flags.is_empty()
+}
+
+test "text doesn't grow under a flap if there's room above it" {
+  short_flap = "hl" + down.repeat(4) + "dd\rf"
+  app = app_after(short_flap + up.repeat(3) + "t" + "line\n".repeat(10) + "\r")
+  expect app.leaflet.design.items.size == 1 and app.leaflet.flags.is_empty()
+}
+
 test "text can be retyped, canceled or emptied" {
   expect items_after("tone\r\r two\r")[0].text == "one two"
   expect items_after("tone\r\r two" + escape)[0].text == "one"

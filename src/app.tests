@@ -54,6 +54,34 @@ test "an item is placed and pasted where the cursor is, and all of it shows" (
   check_shows(model, pasted, second)
 }
 
+// If the face that it's on shows enough paper for its text, all of the text fits and shows.
+fn check_holds_text(app: App, model: Model, sight: Sight) {
+  [item] = app.leaflet.design.items else panic("it isn't there: {app.notice}")
+  if typeset(item).full_height > sight.area.y.length() { return }
+
+  expect typeset(item).is_complete
+  check_shows(model, item, sight)
+}
+
+test "long text that's placed or pasted can all be read, if there's room" (seed: u64, kind: Kind) {
+  var rng = random.new(seed)
+  model = drawn_model(edit rng)
+  var app = App(model.design())
+  first = app.point_somewhere(edit rng, model) else return
+
+  app.begin_item(kind)
+
+  // The letter is narrow enough for the narrowest address area.
+  app.draft = pick(edit rng, ["i\n", "i i i i i i i i "]).repeat(1 + rng.below(30))
+  app.accept_draft()
+  check_holds_text(app, model, first)
+
+  app.cut()
+  second = app.point_somewhere(edit rng, model) else return
+  app.paste()
+  check_holds_text(app, model, second)
+}
+
 fn on_hanging_cover() -> App {
   var app = App(Design())
   app.add_fold(:y)

@@ -38,9 +38,11 @@
   text in the closed view.
 - An address starts out essential, and is flagged unless it shows on the closed leaflet. Only its
   text prints. A coupon prints with a dashed border, and is flagged unless it reaches an edge.
-- An item grows taller to hold its text where there's room. Lines that still don't fit are flagged,
-  and aren't printed. A character that the font lacks prints as a question mark. Soft hyphens are
-  dropped from text that's typed or pasted.
+- When an item is typed, pasted or given another size of text, it grows taller to hold its text
+  where there's room. It keeps to the paper that shows in its view, if that's tall enough. Lines
+  that still don't fit are flagged, and aren't printed.
+- A character that the font lacks prints as a question mark. Soft hyphens are dropped from text
+  that's typed or pasted.
 - Flags don't stop a print, but they're shown first. Page Down reaches any that don't fit.
 - The paper is A5, A4, A3, Letter, Legal or Tabloid, either way up. Changing it stretches the folds
   and the items, but not the size of the text.

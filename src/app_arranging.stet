@@ -77,5 +77,5 @@ pub fn App.paste(edit self) {
   fits_panel = shown.fitted(panel).surface() == shown.surface()
   room = if fits_panel { panel } else { @patch_at_cursor().on_table() }
   if is_cramped(room) { return @say(cramped_notice) }
-  @add_item(@placed(item, shown.fitted(room)))
+  @add_item(@grown(@placed(item, shown.fitted(room))))
 }

@@ -142,7 +142,14 @@ fn App.grown(self, item: Item) -> Item {
   }
 
   taller = item.area.with_span(:y, Span { start, end: start + height })
-  Item { ..item, area: taller.fitted(@bounds(item)) }
+
+  // It stays out from under other flaps, and off the strip that's trimmed, if it can.
+  bounds = @bounds(item)
+  showing = @leaflet.layout.scene(item.view).patches.first_where(patch => {
+    patch.area.contains(item.area) and patch.area.y.length() >= height
+  })
+
+  Item { ..item, area: taller.fitted(bounds.common(showing?.area else bounds)) }
 }
 
 fn App.add_item(edit self, take item: Item) {

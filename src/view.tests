@@ -84,6 +84,11 @@ test "a line moves the way that the arrow points on the back too" {
   expect folds_after("v l" + right) == "1. left over, at 138.5 mm"
 }
 
+test "a crease that's folded moves the way that the arrow points" {
+  expect folds_after(right.repeat(5) + "vfl" + right) == "1. right over, at 208 mm"
+  expect folds_after(left.repeat(5) + "vfl" + right) == "1. left over, at 109 mm"
+}
+
 test "a fold has four directions" {
   directions = [1, 2, 3, 4].map(presses => folds_after("vl" + "d".repeat(presses)).cut(',').0 + "")
   expect directions == ["1. left under", "1. right over", "1. right under", "1. left over"]

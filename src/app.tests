@@ -82,6 +82,29 @@ test "long text that's placed or pasted can all be read, if there's room" (seed:
   check_holds_text(app, model, second)
 }
 
+test "in any view, a line moves across the table the way that it's pushed" (seed: u64) {
+  var rng = random.new(seed)
+  model = drawn_model(edit rng)
+  (position, view) = (rng.below(model.folds.size), pick(edit rng, model.views()))
+  (fold, step) = (model.folds[position], pick(edit rng, [-mm, mm]))
+  axis = fold.axis
+  if model.unmade_folds.has(position) { return }
+
+  // A later fold the same way may carry the crease along with its own line, which can move too.
+  for later in position + 1..view.stage {
+    if model.folds[later].axis == axis { return }
+  }
+
+  var app = App(model.design())
+  app.look(view)
+  app.move_fold(position, Point { x: step, y: step })
+  moved = Model(model.sheet, app.leaflet.design.folds)
+  if moved.unmade_folds.has(position) { return }
+
+  before = model.position(view, axis, fold.at)
+  expect moved.position(view, axis, moved.folds[position].at) == before + step
+}
+
 fn on_hanging_cover() -> App {
   var app = App(Design())
   app.add_fold(:y)

@@ -48,11 +48,20 @@ pub fn App.move_fold(edit self, position: Size, by: Point) {
   distance = by.along(fold.axis)
   if distance == 0 { return }
 
-  on_line = if fold.axis is :x { Point { x: fold.at, y: 0 } } else { Point { x: 0, y: fold.at } }
-  is_reversed = @leaflet.layout.leaf_with(on_line, @view).pose.along(fold.axis).is_reversed
+  // The crease goes with the paper that the fold leaves lying, and not with the flap.
+  is_flap_past_line = @is_reversed(fold.axis, fold.at, View { stage: position })
+    != @is_reversed(fold.axis, fold.at, View { stage: position + 1 })
+  is_reversed =
+    @is_reversed(fold.axis, if is_flap_past_line { fold.at - 1 } else { fold.at }, @view)
   moved = Fold { ..fold, at: if is_reversed { fold.at - distance } else { fold.at + distance } }
   if not is_line_on(@leaflet.design.sheet, moved) { return @say("That's the edge of the sheet.") }
   @set_fold(position, moved)
+}
+
+// Whether the paper at `at` on the sheet lies end for end in this view.
+fn App.is_reversed(self, axis: Axis, at: Int, view: View) -> Bool {
+  place = if axis is :x { Point { x: at, y: 0 } } else { Point { x: 0, y: at } }
+  @leaflet.layout.leaf_with(place, view).pose.along(axis).is_reversed
 }
 
 // Goes through the four ways to make a fold.

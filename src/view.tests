@@ -336,6 +336,11 @@ test "the sidebar has all of the selected text, where the picture has no room fo
   expect screen.contains("Saturdays")
 }
 
+test "a long text in the sidebar doesn't crowd out its own flag" {
+  keys = letter_fold + down.repeat(8) + "c\r t" + "Call us on 555 0100. ".repeat(40) + "\re"
+  expect screen_after(keys).contains("back of a")
+}
+
 // Each of these numbered items is essential, and behind the same coupon.
 fn with_flags(count: Int) -> App {
   var design = Design()

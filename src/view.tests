@@ -341,6 +341,20 @@ test "a long text in the sidebar doesn't crowd out its own flag" {
   expect screen_after(keys).contains("back of a")
 }
 
+fn sidebar_lines(screen: Str) -> List<Text> {
+  screen.lines()[1..21].map(line => {
+    line.pad_end(80).char_list().last_items(sidebar_width).map(char => "{char}").join("")
+  })
+}
+
+test "however long the selected text is, the sidebar says all that it does without it" (words: u8) {
+  keys = letter_fold + down.repeat(8) + "c\r t" + "word ".repeat(1 + Int(words)) + "\re"
+  unselected =
+    sidebar_lines(screen_after(keys + right.repeat(30))).filter(line => not line.is_blank())
+  expect unselected[0].starts_with("Folds") and not unselected.any(line => line.starts_with("Text"))
+  expect sidebar_lines(screen_after(keys)).first_items(unselected.size) == unselected
+}
+
 // Each of these numbered items is essential, and behind the same coupon.
 fn with_flags(count: Int) -> App {
   var design = Design()

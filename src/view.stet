@@ -62,11 +62,13 @@ fn sidebar(app: App) {
   ui.column(width: :fixed(sidebar_width), () => {
     findings(app)
 
-    // The picture often has too few cells for all of an item's text.
+    // The picture often has too few cells for an item's text, so it gets the rows that are left.
     if app.selected is some(position) {
       item = app.leaflet.design.items[position]
-      heading(item.kind.title)
-      ui.text(item.text)
+      ui.column(height: :fill, () => {
+        heading(item.kind.title)
+        ui.text(item.text)
+      })
     }
   })
 }

@@ -43,7 +43,7 @@
   that still don't fit are flagged, and aren't printed.
 - A character that the font lacks prints as a question mark. Soft hyphens are dropped from text
   that's typed or pasted.
-- Flags don't stop a print, but they're shown first. Page Down reaches any that don't fit.
+- Flags don't stop a print, but they're shown first.
 - The paper is A5, A4, A3, Letter, Legal or Tabloid, either way up. Changing it stretches the folds
   and the items, but not the size of the text.
 - If the program is stopped while text is being typed, that text is kept, unless it's empty.

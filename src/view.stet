@@ -256,7 +256,7 @@ fn print_dialog(edit app: App) {
   }
 
   ui.dialog("print", "Save it for printing, despite these flags?", width: :fixed(68), () => {
-    hints("y save it anyway  Esc go back")
+    hints("y save it anyway  Esc go back  PgDn scroll")
     for warning in report.warnings(app.leaflet.value) {
       ui.text("! {warning}", style: Style { color: :red })
     }

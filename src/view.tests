@@ -388,6 +388,7 @@ test "every flag can be read before printing, even if there are more than fit" {
     expect seen.contains("! Text \"Phone {number}\" is essential, but on the back of a coupon.")
   }
 
+  expect seen.contains("PgDn scroll")
   session.send_keys("y")
   _ = render(edit session, edit app)
   expect app.take_print_request() == app.leaflet and app.take_print_request() is none

@@ -79,6 +79,13 @@ test "text that's placed flat on a flap that folds down is flagged" {
   expect problems([phone_at(100, 100)], [horizontal(1050, :first, :over)]) == [(0, :inverted)]
 }
 
+test "text that prints upside down is flagged if a later fold turns it over again" {
+  half_open = Item { ..phone_at(100, 600), view: View { stage: 1 } }
+  folds = [horizontal(1050, :first, :over), horizontal(1575, :first, :under)]
+  expect problems([half_open], folds[..1]) == []
+  expect problems([half_open], folds) == [(0, :inverted)]
+}
+
 test "text is flagged if just its first line is on a flap that folds down" {
   across_crease = Item { ..phone_at(100, 0), area: Rect.at(100, 980, 500, 200) }
   expect problems([across_crease], [horizontal(1050, :first, :over)]) == [(0, :inverted)]

@@ -8,6 +8,19 @@
   sideways or top over bottom. So text prints upright or upside down, and never at a right angle.
 - **What if the folds change after text is placed?** The text stays where it is on the sheet, and
   turns so that it's still upright in its view. If that view no longer shows it, it's flagged.
+- **What if something else changes design.json while it's open?** It's only read at the start, so
+  a backup that's restored meanwhile, or a copy from a synced folder, is overwritten at the next
+  edit with no warning. That bends rule 6. The program could ask first, or keep the other copy.
+- **Should a coupon be flagged if tearing it off splits the leaflet?** One that runs right across
+  the middle of the sheet isn't, since it reaches an edge. Nor is anything essential on the part
+  that would fall away.
+- **Should text be flagged near the sheet's edge?** It can be moved or pasted to within 1 mm, and
+  most office printers leave about 4 mm blank. We assume that the printer reaches the edge.
+- **Should a hem be measured after trimming?** It's measured before, so a hem of 10.5 mm that loses
+  2 mm isn't flagged. A trim can even be wider than its hem, though we've only seen that along with
+  a flag for a crease that's in the way.
+- **If the program is stopped while she's retyping an item, which text should stay?** The new text
+  does, even if it's half a word, and the old is lost. An empty draft changes nothing.
 
 ## Rules that must always hold
 1. Every panel has exactly one reverse side, which prints right behind it.
@@ -46,6 +59,7 @@
 - Flags don't stop a print, but they're shown first.
 - The paper is A5, A4, A3, Letter, Legal or Tabloid, either way up. Changing it stretches the folds
   and the items, but not the size of the text.
-- If the program is stopped while text is being typed, that text is kept, unless it's empty.
+- If the program is stopped while text is being typed, that text is kept, unless it's empty. Esc
+  throws it away, and that can't be undone.
 - One copy of the program at a time can open a folder. If the design can't be saved at the end, it's
   printed on the terminal.

@@ -348,7 +348,8 @@ fn sidebar_lines(screen: Str) -> List<Text> {
 }
 
 test "however long the selected text is, the sidebar says all that it does without it" (words: u8) {
-  keys = letter_fold + down.repeat(8) + "c\r t" + "word ".repeat(1 + Int(words)) + "\re"
+  pasted = "\x1b[200~" + "word ".repeat(1 + Int(words)) + "\x1b[201~"
+  keys = letter_fold + down.repeat(8) + "c\r t" + pasted + "\re"
   unselected =
     sidebar_lines(screen_after(keys + right.repeat(30))).filter(line => not line.is_blank())
   expect unselected[0].starts_with("Folds") and not unselected.any(line => line.starts_with("Text"))

@@ -4,6 +4,7 @@ import extra/tui
 import server/scenarios {
   HostProcess, becomes_true, main_host, read_file, run_command, start_command, write_file,
 }
+import ./items { Item }
 
 fn screen(editor: HostProcess) -> Text {
   var pane = tui.Pane.new(80, 24, 0)
@@ -271,5 +272,48 @@ test "Ctrl-C doesn't delete an item that's been cleared for retyping" with scena
     editor.type_text("tOpening hours\r\r\x15\x03")
     expect editor.wait_for_exit(2s) == 130
     expect read_file("mailer/design.json") is some(saved) and saved.contains("Opening hours")
+  })
+}
+
+fn saved_design() -> Text {
+  read_file("mailer/design.json") else panic("there's no design")
+}
+
+fn saved_items() -> List<Item> {
+  json.decode_saved<Design>(saved_design()).items catch _ { panic("it's damaged") }
+}
+
+fn kept_copy(number: Int) -> Text? { read_file("mailer/design.other-{number}.json") }
+
+// Opens the editor, places a text, and waits until that's saved.
+fn editor_with_offer() -> HostProcess {
+  editor = open_editor()
+  editor.type_text("tOld offer\r")
+  expect becomes_true(2s, () => read_file("mailer/design.json") is not none)
+  _ = tasks.sleep(1s)
+  editor
+}
+
+test "a backup that's restored while the leaflet is open is kept, and so is any other file"
+    with scenarios {
+  scenarios.run(main, autostart: false, () => {
+    editor = editor_with_offer()
+    backup = saved_design().replace("Old offer", "Restored")
+    write_file("mailer/design.json", backup)
+    editor.type_text("j")
+    _ = tasks.sleep(1s)
+    expect kept_copy(1) == backup and screen(editor).contains("design.other-1.json")
+    expect saved_items() is [offer] and offer.text == "Old offer" and offer.is_centered
+
+    editor.type_text("j")
+    _ = tasks.sleep(1s)
+    expect kept_copy(2) is none and not saved_items()[0].is_centered
+
+    write_file("mailer/design.json", "not json")
+    editor.type_text("tHi\x03")
+    expect editor.wait_for_exit(2s) == 130
+    expect kept_copy(1) == backup and kept_copy(2) == "not json"
+    expect screen(editor).contains("design.other-2.json")
+    expect saved_items().map(item => copy item.text) == ["Old offer", "Hi"]
   })
 }

@@ -30,6 +30,9 @@ claim never uses App.confirm_print except [view.print_dialog]
 claim before io.save(_, _, _) { claim_folder returned _ and load returned _ }
 claim never uses files except [files.read, io.save, io.make_folders, io.lock]
 
+// Only `save` can replace design.json, and it looks at what's there each time.
+claim never uses io.save except [save, save_print]
+
 type Failure { message: LogLine }
 
 // `saved` is the design that the folder holds. After a save fails, that isn't known.
@@ -38,6 +41,8 @@ type State { app: App, saved: Frozen<Design>? }
 fn State.has_changes(self) -> Bool { @saved?.value != @app.leaflet.design }
 
 fn design_file(folder: Path) -> Path { "{folder}/design.json" }
+
+fn print_file(folder: Path) -> Path { "{folder}/print.pdf" }
 
 fn design_text(design: Design) -> Text { json.pretty(json.encode(design)) + "\n" }
 
@@ -61,6 +66,8 @@ fn load(folder: Path) -> Design {
 }
 
 fn save(folder: Path, edit state: State) {
+  claim before io.save(replaced, _, _) { io.read(replaced) called }
+
   // The design only counts as saved once it has been written.
   claim state.app == old state.app
   claim if succeeds {
@@ -91,14 +98,15 @@ fn autosave(folder: Path, edit state: State) {
 
 // Saves a print if one has been asked for.
 fn save_print(folder: Path, edit app: App) {
-  claim before io.save(_, contents, _) {
-    last App.take_print_request returned some(due)
+  claim before io.save(path, contents, _) {
+    path == print_file(folder)
+      and last App.take_print_request returned some(due)
       and contents == printing.pdf(due.design.items, due.layout).bytes
   }
 
   leaflet = app.take_print_request() else return
   contents = printing.pdf(leaflet.design.items, leaflet.layout)
-  io.save("{folder}/print.pdf", contents) catch e { return app.say("The print isn't saved: {e}") }
+  io.save(print_file(folder), contents) catch e { return app.say("The print isn't saved: {e}") }
 
   edge = printing.flip_edge(leaflet.design.sheet)
   app.say("Saved print.pdf. Print it at actual size, two-sided, flipped on the {edge} edge.")

@@ -2,7 +2,8 @@
 import tasks
 import extra/tui
 import server/scenarios {
-  HostProcess, becomes_true, main_host, read_file, run_command, start_command, write_file,
+  HostProcess, becomes_true, main_host, read_file, read_file_bytes, run_command, start_command,
+  write_file,
 }
 import ./items { Item }
 
@@ -315,5 +316,79 @@ test "a backup that's restored while the leaflet is open is kept, and so is any 
     expect kept_copy(1) == backup and kept_copy(2) == "not json"
     expect screen(editor).contains("design.other-2.json")
     expect saved_items().map(item => copy item.text) == ["Old offer", "Hi"]
+  })
+}
+
+fn kept_copies() -> List<List<u8>> {
+  var copies = List<List<u8>>()
+  while read_file_bytes("mailer/design.other-{copies.size + 1}.json") is some(contents) {
+    copies.push(contents)
+  }
+
+  copies
+}
+
+// What the user, another program or the disk does next.
+type Event = edit_design | replace_file(Stranger) | delete_file | fail_call(Delay) | wait
+
+type Delay = Int where 0 <= it <= 60
+
+table Stranger | contents: [u8] {
+  valid        | `{"folds":[]}`
+  not_json     | "not json"
+  not_text     | [0xff, 0, '\r', '\n']
+  empty        | ""
+}
+
+// `put` is what another program last put in design.json, unless it has deleted that since.
+data Watcher { put: List<u8>? = none, is_kept: Bool = false, copies: List<List<u8>> = [] }
+
+fn Watcher.check(edit self) {
+  // No copy changes. A new one is of what was put there, and that's only copied once.
+  copies = kept_copies()
+  if copies != @copies {
+    expect @put is some(contents) and not @is_kept and copies == @copies + [contents]
+    (@copies, @is_kept) = (copies, true)
+  }
+
+  if @put is some(contents) and read_file_bytes("mailer/design.json") != contents {
+    expect @copies.has(contents)
+  }
+}
+
+fn delete_design() {
+  main_host().edit_disk(disk => _ = disk.files.swap_remove("mailer/design.json"))
+}
+
+test "whatever is put in design.json, and whenever the disk fails, it's never lost" (
+  events: List<Event>,
+) with scenarios {
+  scenarios.run(main, autostart: false, () => {
+    editor = open_editor()
+    var watcher = Watcher {}
+    for event in events.first_items(20) {
+      match event {
+        :edit_design => editor.type_text("tHi\r")
+        :replace_file(stranger) => {
+          write_file("mailer/design.json", stranger.contents)
+          (watcher.put, watcher.is_kept) = (copy stranger.contents, false)
+        }
+        :delete_file => {
+          delete_design()
+          watcher.put = none
+        }
+        :fail_call(delay) => main_host().edit_disk(disk => disk.failing_calls.push(delay))
+        :wait => {}
+      }
+
+      _ = tasks.sleep(170ms)
+      watcher.check()
+    }
+
+    main_host().edit_disk(disk => disk.failing_calls = [])
+    editor.type_text("tBye\x03")
+    expect editor.wait_for_exit(2s) == 130
+    watcher.check()
+    expect saved_items().size == events.first_items(20).count(event => event is :edit_design) + 1
   })
 }

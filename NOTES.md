@@ -8,9 +8,6 @@
   sideways or top over bottom. So text prints upright or upside down, and never at a right angle.
 - **What if the folds change after text is placed?** The text stays where it is on the sheet, and
   turns so that it's still upright in its view. If that view no longer shows it, it's flagged.
-- **What if something else changes design.json while it's open?** It's only read at the start, so
-  a backup that's restored meanwhile, or a copy from a synced folder, is overwritten at the next
-  edit with no warning. That bends rule 6. The program could ask first, or keep the other copy.
 - **Should a coupon be flagged if tearing it off splits the leaflet?** One that runs right across
   the middle of the sheet isn't, since it reaches an edge. Nor is anything essential on the part
   that would fall away.
@@ -29,6 +26,8 @@
 4. Anything that I marked essential is flagged if it lies on the back of a coupon.
 5. If I trim what I'm told to, every panel tucks inside its fold.
 6. My work isn't lost, and a file that the program can't read is never overwritten.
+7. A design.json that something else put there is never lost to a save, unless it came in the
+   instant between looking and saving. A kept copy is never overwritten.
 
 ## Other rules
 - A fold line runs right across the sheet, vertically or horizontally. A new one is folded last, and
@@ -63,3 +62,9 @@
   throws it away, and that can't be undone.
 - One copy of the program at a time can open a folder. If the design can't be saved at the end, it's
   printed on the terminal.
+- A design.json that can't be read or copied during a save is left alone, and the save has failed.
+  No copy is made of a deleted file, or of what the program last read or wrote, even if that save
+  was reported as failed. An earlier version of its own that comes back is copied like any other.
+- With nothing to save, nothing is written, even if design.json has been replaced or deleted.
+- When the program stops, it names every copy that it has made, since a key or a dialog may have
+  taken one off the status line unread.

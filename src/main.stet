@@ -2,6 +2,7 @@
 //
 // Lays out a folded leaflet on the terminal, and keeps it in FOLDER.
 import cli
+import file_changes { Snapshot, snapshot }
 import io
 import json
 import screen_io { ScreenIo }
@@ -27,16 +28,39 @@ claim never uses printing.pdf except [save_print]
 claim never uses App.confirm_print except [view.print_dialog]
 
 // Nothing is saved until the folder is locked, and its design has been read or found missing.
+claim before save(_, _) { claim_folder returned _ and load returned _ }
 claim before io.save(_, _, _) { claim_folder returned _ and load returned _ }
-claim never uses files except [files.read, io.save, io.make_folders, io.lock]
 
-// Only `save` can replace design.json, and it looks at what's there each time.
-claim never uses io.save except [save, save_print]
+// Only `save` can replace design.json, and nothing can replace a copy.
+claim never uses files except [files.read, io.make_folders, io.lock, save, io.save]
+claim never uses io.save except [save_print]
 
 type Failure { message: LogLine }
 
-// `saved` is the design that the folder holds. After a save fails, that isn't known.
-type State { app: App, saved: Frozen<Design>? }
+type State {
+  app: App,
+  // The design that the folder holds. After a save fails, that isn't known.
+  saved: Frozen<Design>?,
+  // What design.json may hold without needing a copy: what was last read or written, and what a
+  // save that failed may have left there.
+  replaceable: List<Frozen<List<u8>>> = [],
+  copies: Copies = Copies {},
+}
+
+// The copies of what other programs have put in design.json.
+type Copies {
+  names: List<Text> = [],
+  // How many of them the status line has named, after a save that worked.
+  told: Size = 0,
+  // A copy that failed, and may be there all the same.
+  unfinished: Text? = none,
+}
+
+fn State.new(take design: Design) -> State { State { app: App(design), saved: Frozen.of(design) } }
+
+fn State.can_replace(self, contents: [u8]) -> Bool {
+  @replaceable.any(known => known.value == contents)
+}
 
 fn State.has_changes(self) -> Bool { @saved?.value != @app.leaflet.design }
 
@@ -44,36 +68,96 @@ fn design_file(folder: Path) -> Path { "{folder}/design.json" }
 
 fn print_file(folder: Path) -> Path { "{folder}/print.pdf" }
 
+fn file_in(folder: Path, name: Str) -> Path { "{folder}/{name}" }
+
 fn design_text(design: Design) -> Text { json.pretty(json.encode(design)) + "\n" }
 
-fn load(folder: Path) -> Design {
+fn load(folder: Path) -> State {
   claim before io.read(path, _) { path == design_file(folder) }
 
   // A new design is only started if there's no file at all.
   claim if succeeds {
-    (any io.read(_, _) returned contents { json.decode_saved<Design>(contents) == result })
-      or io.read failed io.Error { reason: :missing, .. }
+    (any io.read(_, _) returned contents {
+      json.decode_saved<Design>(contents) == result.app.leaflet.design
+        and result.replaceable == [Frozen.of(contents)]
+    }) or (io.read failed io.Error { reason: :missing, .. } and result.replaceable.is_empty())
   }
 
   bytes = io.read(design_file(folder)) catch e {
-    if e.reason is :missing { return Design() }
+    if e.reason is :missing { return State(Design()) }
     fail Failure { message: "can't read the design: {e}" }
   }
 
-  json.decode_saved<Design>(bytes) catch e {
+  design = json.decode_saved<Design>(bytes) catch e {
     fail Failure { message: "design.json isn't a valid design, so it's left alone: {e}" }
+  }
+
+  State { ..State(design), replaceable: [Frozen.of(bytes)] }
+}
+
+// Saves the contents as design.other-N.json, with the lowest N that's free, and returns that name.
+fn save_copy(folder: Path, contents: [u8], edit unfinished: Text?) -> Text {
+  claim if succeeds {
+    path = file_in(folder, result)
+    io.save_new(path, contents) returned _
+      or (io.sync_parent(path) returned _ and any snapshot(read_path, _) returned seen {
+        read_path == path and seen.bytes == contents
+      })
+  }
+
+  // Otherwise a disk that kept failing at the last step would get another copy at every try.
+  if unfinished is some(name) and snapshot(file_in(folder, name)).bytes == contents {
+    io.sync_parent(file_in(folder, name))
+    return name
+  }
+
+  var number = 0
+  loop {
+    number += 1
+    name = "design.other-{number}.json"
+    if io.exists(file_in(folder, name)) { continue }
+
+    unfinished = name
+    io.save_new(file_in(folder, name), contents, 0s) catch io.Error { reason: :exists, .. } {
+      continue
+    }
+
+    return name
   }
 }
 
 fn save(folder: Path, edit state: State) {
-  claim before io.save(replaced, _, _) { io.read(replaced) called }
+  claim never uses files except [
+    files.read,
+    io.save_new,
+    io.sync_parent,
+    Snapshot.replace_if_unchanged,
+  ]
+
+  // What's in the file is only replaced if the program knows it, or has made a copy of it.
+  claim before Snapshot.replace_if_unchanged(seen, path, _) {
+    path == design_file(folder)
+      and if seen.bytes is some(contents) {
+        (old state).can_replace(contents)
+          or contents == design_text((old state).app.leaflet.design).bytes
+          or save_copy(folder, contents) returned _
+      }
+  }
+
+  // Another program's file never becomes known without a copy, and an old version is forgotten.
+  claim every known in state.replaceable {
+    known.value == design_text(state.app.leaflet.design).bytes
+      or (fails
+        and ((old state).can_replace(known.value) or save_copy(folder, known.value) returned _))
+  }
 
   // The design only counts as saved once it has been written.
   claim state.app == old state.app
   claim if succeeds {
-    state.saved?.value == state.app.leaflet.design and any io.save(path, contents, _) returned _ {
-      path == design_file(folder) and contents == design_text(state.app.leaflet.design).bytes
-    }
+    state.saved?.value == state.app.leaflet.design
+      and any Snapshot.replace_if_unchanged(_, path, contents) returned _ {
+        path == design_file(folder) and contents == design_text(state.app.leaflet.design).bytes
+      }
   }
 
   // A save that fails may still have replaced the file, so no later edit or undo counts as saved.
@@ -82,9 +166,35 @@ fn save(folder: Path, edit state: State) {
   }
 
   design = state.app.leaflet.design
+  written = Frozen.of(design_text(design).into_bytes())
   state.saved = none
-  io.save(design_file(folder), design_text(design))
+
+  // The file may change again while the copy or the design is being written, and then it starts
+  // over.
+  loop {
+    seen = snapshot(design_file(folder))
+    if seen.bytes is some(contents) and not state.can_replace(contents) {
+      state.copies.names.push(save_copy(folder, contents, edit state.copies.unfinished))
+      state.copies.unfinished = none
+    }
+
+    state.replaceable = [written]
+    if seen.bytes is some(contents) { state.replaceable.push(Frozen.of(contents)) }
+    seen.replace_if_unchanged(design_file(folder), written.value) catch e {
+      if e.reason is :changed { continue }
+      fail e
+    }
+
+    break
+  }
+
+  state.replaceable = [written]
   state.saved = Frozen.of(design)
+}
+
+// Returns the names that the status line has yet to give, if there are any.
+fn Copies.news(self) -> Text? {
+  if @told == @names.size { none } else { @names[@told..].join(", ") }
 }
 
 // Editing goes on after a failure, and the save is tried again until it works.
@@ -92,8 +202,18 @@ fn autosave(folder: Path, edit state: State) {
   if not (state.has_changes() and ui.every("save", save_delay)) { return }
 
   was_failing = state.saved is none
-  save(folder, edit state) catch e { return state.app.say("Not saved: {e}") }
-  if was_failing { state.app.say("Saved.") }
+  save(folder, edit state) catch e {
+    kept = state.copies.news().map(names => ", but kept {names}") else ""
+    return state.app.say("Not saved{kept}: {e}")
+  }
+
+  if state.copies.news() is some(names) {
+    state.app.say("Saved. What else was in design.json is kept as {names}.")
+  } else if was_failing {
+    state.app.say("Saved.")
+  }
+
+  state.copies.told = state.copies.names.size
 }
 
 // Saves a print if one has been asked for.
@@ -130,8 +250,7 @@ fn run(folder: Path) -> ui.Ending {
   claim after edit_on_screen(_, _) failed _ { save_at_exit called }
 
   _lock = claim_folder(folder)
-  design = load(folder)
-  var state = State { app: App(design), saved: Frozen.of(design) }
+  var state = load(folder)
 
   outcome = edit_on_screen(folder, edit state) catch e {
     save_at_exit(folder, edit state)
@@ -169,10 +288,22 @@ fn save_at_exit(folder: Path, edit state: State) {
 
   // Text that was still being typed is kept too.
   state.app.rescue_draft()
-  if not state.has_changes() { return }
-  save(folder, edit state) catch e {
-    Console.print(json.encode(state.app.leaflet.design))
-    fail Failure { message: "can't save the design, so it's printed above: {e}" }
+  if state.has_changes() {
+    save(folder, edit state) catch e {
+      Console.print(json.encode(state.app.leaflet.design))
+      name_copies(state.copies)
+      fail Failure { message: "can't save the design, so it's printed above: {e}" }
+    }
+  }
+
+  name_copies(state.copies)
+}
+
+// This names the earlier ones too, since a key or a dialog can take one off the status line before
+// it's been read.
+fn name_copies(copies: Copies) {
+  for name in copies.names {
+    Log.line("leaflet: what else was in design.json is kept as {name}")
   }
 }
 

@@ -1,4 +1,5 @@
 // These tests run the real main on a simulated machine.
+import sim
 import tasks
 import extra/tui
 import server/scenarios {
@@ -166,6 +167,9 @@ test "an undo is saved, whichever step of the save before it failed" with scenar
     _ = tasks.sleep(300ms)
     editor.type_text("uq")
     expect editor.wait_for_exit(2s) == 0 and saved_fold_count() == 1
+
+    // The file is the program's own, whether or not the save that failed had replaced it.
+    expect kept_copy(1) is none
   })
 }
 
@@ -363,6 +367,8 @@ fn delete_design() {
 test "whatever is put in design.json, and whenever the disk fails, it's never lost" (
   events: List<Event>,
 ) with scenarios {
+  // A save takes no time here. The last test has the changes that come during one.
+  sim.set_max_delay(0ms)
   scenarios.run(main, autostart: false, () => {
     editor = open_editor()
     var watcher = Watcher {}
@@ -390,5 +396,202 @@ test "whatever is put in design.json, and whenever the disk fails, it's never lo
     expect editor.wait_for_exit(2s) == 130
     watcher.check()
     expect saved_items().size == events.first_items(20).count(event => event is :edit_design) + 1
+  })
+}
+
+test "a deleted file needs no copy, and with nothing to save, nothing is written" with scenarios {
+  scenarios.run(main, autostart: false, () => {
+    editor = editor_with_offer()
+    delete_design()
+    expect read_file("mailer/design.json") is none
+    editor.type_text("j")
+    _ = tasks.sleep(1s)
+    expect saved_items()[0].is_centered
+
+    write_file("mailer/design.json", "replacement")
+    before = disk_changes()
+    editor.type_text("q")
+    expect editor.wait_for_exit(2s) == 0 and disk_changes() == before
+    expect saved_design() == "replacement" and kept_copy(1) is none
+  })
+}
+
+test "the file that was read needs no copy, until it comes back after a save" with scenarios {
+  scenarios.run(main, autostart: false, () => {
+    write_file("mailer/design.json", "\{ }")
+    editor = open_editor()
+    editor.type_text("v")
+    _ = tasks.sleep(1s)
+    expect saved_fold_count() == 1 and kept_copy(1) is none
+
+    write_file("mailer/design.json", "\{ }")
+    press(editor, "h", "design.other-1.json")
+    expect saved_fold_count() == 2 and kept_copy(1) == "\{ }"
+  })
+}
+
+test "each copy takes the lowest free number, even if it's like an earlier one" with scenarios {
+  scenarios.run(main, autostart: false, () => {
+    write_file("mailer/design.other-1.json", "backup")
+    write_file("mailer/design.other-3.json/notes", "in a folder")
+    editor = editor_with_offer()
+    for number in [2, 4] {
+      write_file("mailer/design.json", "backup")
+      press(editor, "j", "kept as design.other-{number}.json.")
+      expect kept_copy(number) == "backup"
+    }
+
+    // The next key takes the name off the status line, so it's given again at the end.
+    editor.type_text("q")
+    expect editor.wait_for_exit(2s) == 0
+    expect screen(editor).contains("other-2.json") and screen(editor).contains("other-4.json")
+  })
+}
+
+test "if the file can't be read or copied, it's left alone, and the save has failed"
+    with scenarios {
+  scenarios.run(main, autostart: false, () => {
+    editor = editor_with_offer()
+    write_file("mailer/design.json", "backup")
+    denied = each("mailer/design.json", "mailer/design.other-1.json")
+    main_host().edit_disk(disk => disk.denied = [denied])
+    press(editor, "j", "Not saved")
+    if each(false, true) {
+      editor.type_text("q")
+      expect editor.wait_for_exit(2s) == 1 and editor.terminal_output().contains(`"Old offer"`)
+      main_host().edit_disk(disk => disk.denied = [])
+      expect saved_design() == "backup" and kept_copy(1) is none
+    } else {
+      main_host().edit_disk(disk => disk.denied = [])
+      press(editor, "", "kept as design.other-1.json")
+      expect saved_items()[0].is_centered and kept_copies() == [copy "backup".bytes]
+    }
+  })
+}
+
+test "a copy is named even if there's then no room for the design" with scenarios {
+  scenarios.run(main, autostart: false, () => {
+    editor = editor_with_offer()
+    write_file("mailer/design.json", "backup")
+    main_host().edit_disk(disk => disk.free_bytes = 20)
+    press(editor, "j", "Not saved, but kept design.other-1.json")
+    _ = tasks.sleep(1s)
+    editor.type_text("q")
+    expect editor.wait_for_exit(2s) == 1 and screen(editor).contains("kept as design.other-1.json")
+    expect saved_design() == "backup" and kept_copies() == [copy "backup".bytes]
+  })
+}
+
+// Makes a first copy, and returns how many changes to the disk a save takes if it makes one.
+fn save_first_copy(editor: HostProcess) -> Int {
+  write_file("mailer/design.json", "first")
+  before = disk_changes()
+  press(editor, "j", "design.other-1.json")
+  disk_changes() - before
+}
+
+test "whichever step fails, and fails again, there's one copy and it's named" with scenarios {
+  scenarios.run(main, autostart: false, () => {
+    editor = editor_with_offer()
+    step = each(0..save_first_copy(editor))
+    write_file("mailer/design.json", "second")
+    main_host().edit_disk(disk => disk.failing_changes = [step, step, step])
+    press(editor, "j", "kept as design.other-2.json.")
+    scenarios.power_loss()
+    expect kept_copies() == [copy "first".bytes, copy "second".bytes]
+    expect not saved_items()[0].is_centered
+  })
+}
+
+test "whenever the power fails, the other file is still there" with scenarios {
+  scenarios.run(main, autostart: false, () => {
+    editor = editor_with_offer()
+    write_file("mailer/design.json", "backup")
+    operation = each(1..=last_operation)
+    _ = sim.pause_at_file_operation(
+      operation,
+      1m,
+      () => center_and_wait(editor),
+      _ => scenarios.power_loss(),
+    )
+    expect saved_design() == "backup" or kept_copy(1) == "backup"
+  })
+}
+
+test "whenever SIGTERM comes, one copy is made and named, and the design is saved" with scenarios {
+  scenarios.run(main, autostart: false, () => {
+    editor = editor_with_offer()
+    write_file("mailer/design.json", "backup")
+    operation = each(1..=last_operation)
+    (_, signaled) = sim.pause_at_file_operation(
+      operation,
+      1m,
+      () => center_and_wait(editor),
+      _ => editor.signal(:term),
+    )
+    if signaled is none { editor.signal(:term) }
+    expect editor.wait_for_exit(6s) is not none and screen(editor).contains("design.other-1.json")
+    expect kept_copies() == [copy "backup".bytes] and saved_items()[0].is_centered
+  })
+}
+
+// A save that makes a copy has fewer file operations than this.
+const last_operation = 80
+
+fn center_and_wait(editor: HostProcess) {
+  editor.type_text("j")
+  _ = tasks.sleep(1s)
+}
+
+test "a copy never replaces a file that takes its name at the last moment" with scenarios {
+  scenarios.run(main, autostart: false, () => {
+    editor = editor_with_offer()
+    write_file("mailer/design.json", "backup")
+    operation = each(1..=last_operation)
+    (_, was_free) = sim.pause_at_file_operation(
+      operation,
+      1m,
+      () => center_and_wait(editor),
+      _ => {
+        is_free = kept_copy(1) is none
+        if is_free { write_file("mailer/design.other-1.json", "synced") }
+        is_free
+      },
+    )
+
+    if operation == last_operation { expect was_free is none }
+    expected = if was_free == true { "synced backup" } else { "backup" }
+    expect kept_copies() == expected.words().map(word => copy word.bytes)
+    expect saved_items()[0].is_centered
+  })
+}
+
+// Whether the program has written all of the centered design, and has only to put it in place.
+fn is_about_to_replace() -> Bool {
+  var is_written = false
+  main_host().edit_disk(disk => is_written = disk.files.any((name, contents) => {
+    name != "mailer/design.json" and contents.contains(`"is_centered": true`)
+  }))
+
+  is_written
+}
+
+test "a file that comes during a save is kept too, until the instant before it's replaced"
+    with scenarios {
+  scenarios.run(main, autostart: false, () => {
+    editor = editor_with_offer()
+    write_file("mailer/design.json", "first")
+    (_, is_late) = sim.pause_at_file_operation(
+      each(1..=last_operation),
+      1m,
+      () => center_and_wait(editor),
+      _ => {
+        write_file("mailer/design.json", "second")
+        is_about_to_replace()
+      },
+    )
+
+    if is_late is none { return }
+    expect is_late == true or saved_design() == "second" or kept_copies().has("second".bytes)
   })
 }

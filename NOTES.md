@@ -1,23 +1,7 @@
 # Notes
 
 ## Open questions about the spec
-- **Does "trimming" mean cutting the paper, or moving the fold?** Printers do both. The program says
-  how much too wide a panel is, and leaves the choice to the user. If she leaves the fold where it
-  is, the print has a line to cut along. A panel's width includes the strip that's cut off.
-- **How does the reader turn the leaflet over?** We assume left to right, like a page, and never
-  sideways or top over bottom. So text prints upright or upside down, and never at a right angle.
-- **What if the folds change after text is placed?** The text stays where it is on the sheet, and
-  turns so that it's still upright in its view. If that view no longer shows it, it's flagged.
-- **Should a coupon be flagged if tearing it off splits the leaflet?** One that runs right across
-  the middle of the sheet isn't, since it reaches an edge. Nor is anything essential on the part
-  that would fall away.
-- **Should text be flagged near the sheet's edge?** It can be moved or pasted to within 1 mm, and
-  most office printers leave about 4 mm blank. We assume that the printer reaches the edge.
-- **Should a hem be measured after trimming?** It's measured before, so a hem of 10.5 mm that loses
-  2 mm isn't flagged. A trim can even be wider than its hem, though we've only seen that along with
-  a flag for a crease that's in the way.
-- **If the program is stopped while she's retyping an item, which text should stay?** The new text
-  does, even if it's half a word, and the old is lost. An empty draft changes nothing.
+None.
 
 ## Rules that must always hold
 1. Every panel has exactly one reverse side, which prints right behind it.
@@ -28,19 +12,27 @@
 6. My work isn't lost, and a file that the program can't read is never overwritten.
 7. A design.json that something else put there is never lost to a save, unless it came in the
    instant between looking and saving. A kept copy is never overwritten.
+8. If tearing off the coupons would split my leaflet, I'm told before it prints.
+9. No text prints less than 4 mm from the sheet's edge without a flag.
 
 ## Other rules
 - A fold line runs right across the sheet, vertically or horizontally. A new one is folded last, and
   snaps to a half, a third or a quarter that's within 5 mm.
 - A line's place is measured from the left or top of the flat front. Its direction, such as "left
   over", is as it's seen from the front when that fold is made.
+- The reader turns the leaflet over from left to right, like a page. So text prints upright or upside
+  down, and never at a right angle.
 - A fold creases every layer that it crosses, so one fold may make several creases. Paper that passes
   it by 10 mm or less stays flat. It sticks out, or needs trimming if it's inside the fold.
 - A fold within 10 mm of an edge or another crease, or across a strip that reaches no more than
   10 mm either side, can't be added. If later edits make one so, it's flagged and isn't made.
-  Those lengths are measured before any trimming.
+  Those lengths are measured before any trimming, and so is a hem. One of 10.5 mm that loses 2 mm
+  isn't flagged.
 - Paper inside a fold has to stop 2 mm short of the crease. If what's in the way is a crease and not
   an edge, it can't be cut, so it's flagged. Otherwise the paper's thickness is ignored.
+- Trimming is by cutting or by moving the fold, as the user chooses. The program says how much too
+  wide a panel is. If she leaves the fold where it is, the print has a line to cut along. A panel's
+  width includes the strip that's cut off.
 - A panel counts as seen in a view if more than a tenth of it shows. It's listed as printing upside
   down if it hangs that way in the first view where the reader sees it. An item that would be upside
   down at first sight is flagged, and isn't turned. If it crosses creases, that goes for each
@@ -48,18 +40,28 @@
 - Moving or resizing an item keeps its view, and keeps it on the paper that's flat in that view.
   Pasting it places it afresh. An item's view is a count of folds, so reordering them keeps a cover's
   text in the closed view.
+- When the folds change, text keeps its place on the sheet, and turns so that it's still upright in
+  its view. If that view no longer shows it, it's flagged.
 - An address starts out essential, and is flagged unless it shows on the closed leaflet. Only its
   text prints. A coupon prints with a dashed border, and is flagged unless it reaches an edge.
+- The leaflet gets one flag if the paper that's left after trimming is in two or more pieces once
+  every coupon, on either side, is torn off. Pieces that meet only at a corner are separate, and
+  creases separate nothing. If no paper remains, there's no flag.
+- An item gets one flag if any line that it prints is less than 4 mm from an edge of the untrimmed
+  sheet. A line is measured by its own width, with any spaces before it, and its full line height.
+  Blank lines, the empty part of an item, coupon borders and the marks for creases and cuts don't
+  count.
 - When an item is typed, pasted or given another size of text, it grows taller to hold its text
   where there's room. It keeps to the paper that shows in its view, if that's tall enough. Lines
   that still don't fit are flagged, and aren't printed.
 - A character that the font lacks prints as a question mark. Soft hyphens are dropped from text
   that's typed or pasted.
-- Flags don't stop a print, but they're shown first.
+- Flags don't stop a print, but they're shown first. They move nothing, and change nothing in it.
 - The paper is A5, A4, A3, Letter, Legal or Tabloid, either way up. Changing it stretches the folds
   and the items, but not the size of the text.
-- If the program is stopped while text is being typed, that text is kept, unless it's empty. Esc
-  throws it away, and that can't be undone.
+- If the program is stopped while text is being typed, that text is kept, unless it's empty. If an
+  item was being retyped, its old text is then lost. Esc throws a draft away, and that can't be
+  undone.
 - One copy of the program at a time can open a folder. If the design can't be saved at the end, it's
   printed on the terminal.
 - A design.json that can't be read or copied during a save is left alone, and the save has failed.

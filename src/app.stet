@@ -61,7 +61,8 @@ pub type App {
 
   // Only `confirm_print` lets a leaflet with flags go to print.
   claim every method except [confirm_print] {
-    @due_print == old @due_print or not (@due_print is some(due) and due.flags.size > 0)
+    @due_print == old @due_print
+      or not (@due_print is some(due) and (due.flags.size > 0 or due.is_split))
   }
 
 pub fn App.new(take design: Design) -> App {

@@ -94,14 +94,18 @@ pub fn flag_line(flag: Flag, leaflet: Leaflet) -> Text {
   "{item_name(leaflet.design.items[flag.item])} {flag.problem.message}."
 }
 
+const split_line = "Tearing off the coupons splits the leaflet."
+
 // Everything that should be put right before printing.
 pub fn warnings(leaflet: Leaflet) -> List<Text> {
   // Each flag has a line.
   claim result.size >= leaflet.flags.size
   claim every position, flag in leaflet.flags { result[position] == flag_line(flag, leaflet) }
+  claim if leaflet.is_split { result.has(split_line) }
 
   layout = leaflet.layout
   var lines = leaflet.flags.map(flag => flag_line(flag, leaflet))
+  if leaflet.is_split { lines.push(split_line) }
   for position in layout.unmade_folds {
     lines.push("Fold {position + 1} is too near an edge or another crease, so it isn't made.")
   }

@@ -37,6 +37,22 @@ test "folds that don't work are warned of, once each" {
     == ["Fold 3 is too near an edge or another crease, so it isn't made."]
 }
 
+fn coupon_at(area: Rect) -> Item { Item { kind: :coupon, side: :front, area, view: View {} } }
+
+test "a split is flagged once, however many pieces there are" {
+  bands = [400, 1200].map(top => coupon_at(Rect.at(0, top, 2970, 300)))
+  expect warnings(leaflet_with([], bands)) == ["Tearing off the coupons splits the leaflet."]
+}
+
+test "the strip that's trimmed off neither holds a leaflet together nor counts as a piece" {
+  // The right edge is trimmed to 295 mm.
+  across = coupon_at(Rect.at(0, 700, 2950, 600))
+  expect leaflet_with(letter_fold(), [across]).is_split and not leaflet_with([], [across]).is_split
+
+  down = coupon_at(Rect.at(2350, 0, 600, 2100))
+  expect not leaflet_with(letter_fold(), [down]).is_split and leaflet_with([], [down]).is_split
+}
+
 test "the walk-through lists an item in each view that shows it" {
   area = Rect.at(2050, 100, 800, 200)
   flap = Item {

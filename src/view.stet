@@ -255,6 +255,13 @@ fn print_dialog(edit app: App) {
     }
   }
 
+  // It lists the warnings that aren't about an item too.
+  claim before App.confirm_print(confirming) {
+    every warning in report.warnings(confirming.leaflet.value) {
+      any ui.text(line) returned _ { line == "! {warning}" }
+    }
+  }
+
   ui.dialog("print", "Save it for printing, despite these flags?", width: :fixed(68), () => {
     hints("y save it anyway  Esc go back  PgDn scroll")
     for warning in report.warnings(app.leaflet.value) {

@@ -404,3 +404,29 @@ test "a fold that can't be made holds up a print too, and only y lets it go" {
   var confirmed = app_after(keys + "y")
   expect confirmed.take_print_request() is not none
 }
+
+fn warnings_after(keys: Str) -> List<Text> { report.warnings(app_after(keys).leaflet.value) }
+
+const split = "Tearing off the coupons splits the leaflet."
+
+test "a coupon across the middle is flagged, and holds up a print, until it's narrower" {
+  expect warnings_after("c10% off\r") == []
+
+  across = "c10% off\rm" + up.repeat(5) + "\r"
+  expect items_after(across)[0].area == Rect.at(0, 1000, 2970, 600)
+  expect warnings_after(across) == [split]
+  expect screen_after(across).contains("! Tearing off the coupons")
+  expect screen_after(across + each("i", "p")).contains("! {split}")
+
+  var asking = app_after(across + "p"), confirmed = app_after(across + "py")
+  expect asking.take_print_request() is none and confirmed.take_print_request() is not none
+
+  var app = App(Design()), session = ui.Session.new((80, 24))
+  for keys in [across + "p", escape, "r" + left + "\r"] {
+    session.send_keys(keys)
+    _ = render(edit session, edit app)
+  }
+
+  expect app.leaflet.design.items[0].area.x.length() == 2870
+  expect report.warnings(app.leaflet.value) == []
+}

@@ -101,6 +101,25 @@ def largest():
     ])
 
 
+def shredded():
+    """Over a thousand hairline coupons, of which the long ones cut the largest sheet into strips."""
+    areas = [(x, 0, 1) for x in range(2, 4300, 4)] + [(1, y, 4317) for y in range(4, 2790, 20)]
+    items = [
+        {
+            "kind": "coupon", "side": "front", "view": {},
+            "area": {"x": {"start": x, "end": x + width}, "y": {"start": y, "end": y + 1}},
+        }
+        for x, y, width in areas
+    ]
+    os.mkdir("shredded")
+    with open("shredded/design.json", "w") as file:
+        json.dump({"sheet": {"paper": "tabloid"}, "items": items}, file)
+
+    # The strips all hang by a sliver at the left edge, until a new coupon is moved up across it.
+    run("shredded", [("p", "Saved print.pdf"), ("c\rm" + UP + "\rp", "splits"), ("y", "Saved print.pdf")])
+
+
 letter_fold()
 greetings_card()
 largest()
+shredded()

@@ -1,10 +1,14 @@
 // Finds what would spoil the printed leaflet.
 import ./font
-import ./geometry { Point, Rect }
+import ./geometry { Point, Rect, mm }
 import ./items { Item }
 import ./layout { Layout }
 import ./scene { View }
+import ./sheet { Sheet }
 import ./typeset { typeset }
+
+// Most office printers leave this much blank at each edge of the sheet.
+const blank_margin = 4 * mm
 
 // The worst come first.
 pub table Problem | message: Str {
@@ -12,6 +16,7 @@ pub table Problem | message: Str {
   on_coupon       | "is essential, but tears off with a coupon"
   not_outside     | "isn't on the outside when the leaflet is closed"
   cut_off         | "runs into the strip that's trimmed off"
+  near_edge       | "is too near the edge for most printers"
   hidden          | "no longer shows in full in the view where it was placed"
   inverted        | "is upside down when the reader first meets it"
   too_long        | "has more text than fits"
@@ -78,9 +83,24 @@ pub fn flags_for(items: [Item], layout: Layout) -> List<Flag> {
     }
   }
 
+  // Each item that's near the edge gets that flag, and no other does.
+  claim every position, item in items {
+    result.has(Flag { item: position, problem: :near_edge }) == is_near_edge(item, layout)
+  }
+
   inked = items.map(item => inked_area(item, layout))
   var flags = List<Flag>()
   for position, item in items {
+    invariant every done in 0..position {
+      if is_near_edge(items[done], layout) { flags.has(Flag { item: done, problem: :near_edge }) }
+    }
+
+    invariant every flag in flags {
+      if flag.problem is :near_edge {
+        flag.item < position and is_near_edge(items[flag.item], layout)
+      }
+    }
+
     if is_behind_coupon(item, items) {
       flags.push(Flag { item: position, problem: :behind_coupon })
     }
@@ -135,11 +155,13 @@ fn inked_area(item: Item, layout: Layout) -> Rect {
 // Returns the problems that an item would have even if it were the only one.
 fn own_problems(item: Item, layout: Layout) -> List<Problem> {
   claim not result.has(:behind_coupon)
+  claim result.has(:near_edge) == is_near_edge(item, layout)
 
   var problems = List<Problem>()
   kept = item.text_area().common(layout.paper)
   if item.kind is :address and not is_outside(item, kept, layout) { problems.push(:not_outside) }
   if kept.surface() < item.text_area().surface() { problems.push(:cut_off) }
+  if is_near_edge(item, layout) { problems.push(:near_edge) }
 
   if not layout.scene(item.view).shows_all_of(item.side, kept) {
     problems.push(:hidden)
@@ -157,6 +179,28 @@ fn own_problems(item: Item, layout: Layout) -> List<Problem> {
   }
 
   problems
+}
+
+// Some of this part of a page is less than 4 mm from an edge.
+spec fn is_in_margin(box: Rect, sheet: Sheet) -> Bool {
+  box.x.start < 40
+    or box.y.start < 40
+    or sheet.length(:x) - box.x.end < 40
+    or sheet.length(:y) - box.y.end < 40
+}
+
+// The sheet is printed before it's trimmed.
+fn is_near_edge(item: Item, layout: Layout) -> Bool {
+  claim result == any box in printed_lines(item, layout) { is_in_margin(box, layout.panels.sheet) }
+
+  printable = layout.panels.sheet.area().inset(blank_margin)
+  printed_lines(item, layout).any(box => not printable.contains(box))
+}
+
+// Returns where each line that isn't blank lands on the page.
+fn printed_lines(item: Item, layout: Layout) -> List<Rect> {
+  to_page = item.to_page(layout)
+  typeset(item).lines.filter(line => line.has_ink()).map(line => to_page.apply(line.box))
 }
 
 // An item may cross creases, and then the reader may meet each panel's part of it in another view.

@@ -64,7 +64,7 @@ test "an address has to be on the outside" {
 }
 
 test "text in the trimmed strip is flagged, but a coupon's margin may be trimmed" {
-  expect problems([phone_at(2470, 100), coupon]) == [(0, :cut_off)]
+  expect problems([phone_at(2470, 100), coupon]) == [(0, :cut_off), (0, :near_edge)]
 }
 
 test "text that the folds now hide is flagged" {
@@ -186,4 +186,45 @@ test "a coupon may reach any edge, even one that's trimmed, but not stop short o
   expect problems([Item { ..coupon, area: Rect.at(left, top, 600, 600) }]) == []
   expect problems([Item { ..coupon, area: Rect.at(left + gap_x, top + gap_y, 600, 600) }])
     == [(0, :not_at_edge)]
+}
+
+fn is_clipped(item: Item, folds: [Fold] = []) -> Bool {
+  problems([item], folds).has((0, :near_edge))
+}
+
+test "a line may come within 4 mm of each edge, but no nearer" {
+  // The line is 24 mm by 4.9 mm, and its item has 1 mm more all round.
+  (left, top, nudge_x, nudge_y) =
+    each((30, 700, -1, 0), (700, 30, 0, -1), (2680, 700, 1, 0), (700, 2001, 0, 1))
+  clear = Item { ..phone_at(0, 0), area: Rect.at(left, top, 260, 69), side: each(Side.all) }
+  expect typeset(clear).lines.map(line => line.box) == [Rect.at(10, 10, 240, 49)]
+  expect not is_clipped(clear)
+  expect is_clipped(Item { ..clear, area: Rect.at(left + nudge_x, top + nudge_y, 260, 69) })
+}
+
+test "a line is measured where it lands, on the back and upside down" {
+  // Its item reaches the edge at the left of the front, which is the right of the back.
+  wide = phone_at(0, 700)
+  expect not is_clipped(wide) and is_clipped(Item { ..wide, side: :front, view: View {} })
+
+  flap = [horizontal(1050, :first, :over)]
+  tall = Item { ..wide, area: Rect.at(700, 0, 500, 300) }
+  expect is_clipped(tall, flap) and not is_clipped(Item { ..tall, view: View { stage: 1 } }, flap)
+}
+
+test "the margin is the untrimmed sheet's" {
+  // The line starts 4 mm from the edge of the sheet, and so 2 mm from the cut.
+  expect problems([phone_at(2440, 700)]) == []
+}
+
+test "only lines that put ink on the paper count, and their item is flagged once" {
+  top = Item { ..phone_at(0, 0), area: Rect.at(700, 0, 500, 200) }
+  expect problems([Item { ..top, text: each("", "\nCall", "  \nCall", "\u{a0}\nCall") }]) == []
+  expect is_clipped(Item { ..top, text: "\u{2003}\nCall" })
+  expect problems([Item { ..top, area: Rect.at(2470, 0, 500, 200), text: "a\nb\nc" }], [])
+    == [(0, :near_edge)]
+
+  // The second line would be in the margin, but it doesn't fit.
+  expect problems([Item { ..phone_at(700, 2000), text: "one\ntwo" }]) == [(0, :too_long)]
+  expect problems([Item { ..coupon, text: "10% off" }]) == []
 }

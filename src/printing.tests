@@ -1,8 +1,9 @@
 import random
-import ./geometry { Point }
+import ./flags { flags_for }
+import ./geometry { Point, Pose, Track }
 import ./samples { horizontal, letter_fold }
 import ./scene { View }
-import ./slivers { Model, drawn_item, drawn_model }
+import ./slivers { Model, drawn_item, drawn_model, pick }
 
 // This is 1 inch from the left of the front, and 1 inch down.
 const hello = Item {
@@ -183,4 +184,46 @@ fn marks(model: Model, axis: Axis) -> List<Rect> {
   lines.map(((at, from, length)) => {
     if axis is :x { Rect.at(at, from, 0, length) } else { Rect.at(from, at, length, 0) }
   })
+}
+
+// Returns the paper that a line of text takes up. Each digit is 0.556 of the font's size wide, and
+// a line reaches 0.95 of that size above its baseline and is 1.25 of it high.
+fn Page.digits_area(self, command: [Text]) -> Rect {
+  size = command[2].to_int() else panic("{command} has no size")
+  [width, ascent, height] = [556 * (command[11].size - 2), 950, 1250].map(
+    thousandths => (thousandths * size * 254).ceil_div(72_000)
+  ) else panic("there are three lengths")
+  way = command[4].to_int() else panic("{command} has no direction")
+  start = point(command[8], command[9])
+  @paper(
+    Point { x: start.x, y: start.y + way * ascent },
+    Point { x: start.x + way * width, y: start.y + way * (ascent - height) },
+  )
+}
+
+test "text is flagged just when the PDF has some of it within 4 mm of an edge" (seed: u64) {
+  var rng = random.new(seed)
+  model = drawn_model(edit rng)
+  layout = Layout(model.sheet, model.folds)
+  for text in ["1", "555\n0100", "\n12\n\n345", "0123456789".repeat(30)] {
+    var item = drawn_item(edit rng, model, text, 0) else return
+    item.kind = pick(edit rng, [item.kind, :text])
+
+    // It's pushed to a corner, or nearly, in one direction or both.
+    room = model.sheet.area().inset(pick(edit rng, [0, 10, 29, 30, 31]))
+    shift = Point { x: pick(edit rng, [-5000, 0, 5000]), y: pick(edit rng, [-5000, 0, 5000]) }
+    item.area = Pose { x: Track { offset: shift.x }, y: Track { offset: shift.y } }.apply(item.area)
+      .fitted(room)
+
+    read_back = read_page(pdf([item], layout), item.side)
+    is_in_margin = read_back.commands
+      .filter(command => command.has("Tj") and not command.has("()"))
+      .any(command => {
+        area = read_back.digits_area(command)
+        min(area.x.start, area.y.start) < 40
+          or min(read_back.width - area.x.end, read_back.height - area.y.end) < 40
+      })
+
+    expect flags_for([item], layout).any(flag => flag.problem is :near_edge) == is_in_margin
+  }
 }

@@ -6,6 +6,9 @@ import ./items { Item, Lettering }
 // `box` is measured from the item's top left corner, as it's read.
 pub data Line { text: Text, box: Rect }
 
+// The font has just these two kinds of space. Any other prints as a question mark.
+pub fn Line.has_ink(self) -> Bool { @text.char_list().any(char => char is not ' ' | '\u{a0}') }
+
 pub data Typeset {
   // Only the lines that fit, since one that ran out of its item might land on a coupon unnoticed.
   lines: List<Line>,

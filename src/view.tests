@@ -430,3 +430,28 @@ test "a coupon across the middle is flagged, and holds up a print, until it's na
   expect app.leaflet.design.items[0].area.x.length() == 2870
   expect report.warnings(app.leaflet.value) == []
 }
+
+test "a line that's less than 4 mm from the edge is flagged, and holds up a print" {
+  at_edge = "tCall 555 0100\rm" + left
+  warning = "Text \"Call 555 0100\" is too near the edge for most printers."
+  expect warnings_after(at_edge) == [warning]
+  expect warnings_after(at_edge + shift_right.repeat(2)) == [warning]
+  expect warnings_after(at_edge + shift_right.repeat(3)) == []
+
+  centered = at_edge + shift_right.repeat(3) + left + "\rj"
+  expect items_after(centered)[0].area.x.start == 0 and warnings_after(centered) == []
+
+  expect screen_after(at_edge).contains("near the edge for most")
+  expect screen_after(at_edge + "\r" + each("i", "p")).contains("! {warning}")
+  var asking = app_after(at_edge + "\rp"), confirmed = app_after(at_edge + "\rpy")
+  expect asking.take_print_request() is none and confirmed.take_print_request() is not none
+}
+
+test "the README's first mailer ends with no flags" {
+  folded = letter_fold + "l\t" + shift_right + "\r"
+  outside = "fftSmile Dental\rzj" + " aJo Smith\nHigh St\r"
+  inside = " oo" + right.repeat(10) + "c10% off\r" + " tCall 555 0100\re"
+  keys = folded + outside + inside
+  expect app_after(keys).leaflet.flags.map(flag => flag.problem) == [:behind_coupon]
+  expect warnings_after(keys + "m" + up.repeat(4) + "\r") == []
+}

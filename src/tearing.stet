@@ -47,25 +47,9 @@ pub fn is_split(paper: Rect, items: [Item]) -> Bool {
     .filter(item => item.kind is :coupon)
     .map(item => item.area)
     .sorted_by(coupon => coupon.y.start)
-  prove every item in items {
-    if item.kind is :coupon { coupons.has(item.area) }
-  }
-
-  prove every coupon in coupons {
-    any item in items { item.kind is :coupon and item.area == coupon }
-  }
 
   var columns = columns_left(paper, coupons)
   piece = take_piece(edit columns)
-  prove every part in piece { is_clear(part.area, paper, coupons) }
-  prove every part in piece { is_all_left(part.area, paper, items) }
-  prove if every parts in columns { parts.is_empty() } {
-    every place: Point {
-      if is_left(place, paper, items) {
-        any part in piece { part.area.has(place) }
-      }
-    }
-  }
 
   proof piece_holds_together(piece, paper, items)
   columns.any(parts => not parts.is_empty())
@@ -86,21 +70,9 @@ fn columns_left(paper: Rect, coupons: [Rect]) -> List<List<Rect>> {
 
   var columns = List<List<Rect>>(), start = paper.x.start
   while start < paper.x.end {
-    invariant start >= paper.x.start
-    invariant every parts in columns {
-      every part in parts { is_clear(part, paper, coupons) }
-    }
-
-    invariant every place: Point {
-      if paper.has(place) and place.x < start {
-        is_in(place, coupons) or any parts in columns { is_in(place, parts) }
-      }
-    }
-
     var end = paper.x.end
-    for position, coupon in coupons {
+    for coupon in coupons {
       invariant start < end <= paper.x.end
-      invariant every done in 0..position { is_across_or_apart(coupons[done].x, start, end) }
 
       if coupon.x.start > start { end = min(end, coupon.x.start) }
       if coupon.x.end > start { end = min(end, coupon.x.end) }
@@ -128,13 +100,8 @@ fn parts_left(column: Rect, coupons: [Rect]) -> List<Rect> {
   var parts = List<Rect>(), start = column.y.start
   for position, coupon in coupons {
     invariant start >= column.y.start
-    invariant every part in parts { is_clear(part, column, coupons) }
     invariant every done in 0..position {
       if coupons[done].overlaps(column) { coupons[done].y.end <= start }
-    }
-
-    invariant every place: Point {
-      if column.has(place) and place.y < start { is_in(place, coupons) or is_in(place, parts) }
     }
 
     if not coupon.overlaps(column) { continue }

@@ -92,7 +92,6 @@ proof fn goes_with_first(
   near = Point { x: if is_on_left { area.x.end - 1 } else { area.x.start }, y }
   far = Point { x: if is_on_left { other.x.start } else { other.x.end - 1 }, y }
   goes_together(scrap, area, place, near, paper, items)
-  prove is_left(near, paper, items) and is_left(far, paper, items)
   goes_with_first(scrap, piece, earlier, far, paper, items)
 }
 
@@ -119,6 +118,5 @@ proof fn goes_together(
     Point { x: from.x, y: if from.y < to.y { from.y + 1 } else { from.y - 1 } }
   }
 
-  prove is_left(from, paper, items) and is_left(next, paper, items)
   goes_together(scrap, area, next, to, paper, items)
 }

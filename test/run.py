@@ -16,7 +16,7 @@ UP, DOWN, RIGHT, LEFT = "\x1b[A", "\x1b[B", "\x1b[C", "\x1b[D"
 
 
 def run(folder, steps):
-    """Each step is some keys, and text that the program then has to draw."""
+    """Each step is some keys or a function to call, and text that the program then has to draw."""
     terminal, child_end = pty.openpty()
     fcntl.ioctl(terminal, termios.TIOCSWINSZ, struct.pack("HHHH", 40, 120, 0, 0))
     child = subprocess.Popen(
@@ -24,7 +24,10 @@ def run(folder, steps):
     )
     try:
         for keys, expected in [("", "Flat, front")] + steps + [("q", "\x1b[?1049l")]:
-            os.write(terminal, keys.encode())
+            if callable(keys):
+                keys()
+            else:
+                os.write(terminal, keys.encode())
             output, started = b"", time.monotonic()
             while expected.encode() not in output:
                 assert time.monotonic() - started < 60, f"{keys!r} didn't show {expected!r}"
@@ -71,6 +74,20 @@ def greetings_card():
     assert quarters == {
         "right": (2, 0, 0, -1), "left": (2, 1, 0, -1), "back": (2, 0, 1, 1), "cover": (2, 1, 1, 1)
     }, quarters
+
+
+def replaced():
+    """A named pipe can't be copied, so the save fails until an ordinary file takes its place."""
+    path = "replaced/design.json"
+
+    def restore():
+        with open("backup", "w") as file:
+            file.write("not json")
+        os.rename("backup", path)
+
+    run("replaced", [(lambda: os.mkfifo(path), ""), ("v", "saved:"), (restore, "design.other-1.json")])
+    assert open("replaced/design.other-1.json").read() == "not json"
+    assert len(json.load(open(path))["folds"]) == 1
 
 
 def largest():
@@ -121,5 +138,6 @@ def shredded():
 
 letter_fold()
 greetings_card()
+replaced()
 largest()
 shredded()

@@ -95,6 +95,12 @@ fn load(folder: Path) -> State {
   State { ..State(design), replaceable: [Frozen.of(bytes)] }
 }
 
+// Anything but a file is refused, since reading a named pipe could wait for ever.
+fn look_at(path: Path) -> Snapshot {
+  if io.stat(path) is some(found) and found.kind is not :file { fail io.error(path, :not_file) }
+  snapshot(path)
+}
+
 // Saves the contents as design.other-N.json, with the lowest N that's free, and returns that name.
 fn save_copy(folder: Path, contents: [u8], edit unfinished: Text?) -> Text {
   claim if succeeds {
@@ -106,7 +112,7 @@ fn save_copy(folder: Path, contents: [u8], edit unfinished: Text?) -> Text {
   }
 
   // Otherwise a disk that kept failing at the last step would get another copy at every try.
-  if unfinished is some(name) and snapshot(file_in(folder, name)).bytes == contents {
+  if unfinished is some(name) and look_at(file_in(folder, name)).bytes == contents {
     io.sync_parent(file_in(folder, name))
     return name
   }
@@ -172,7 +178,7 @@ fn save(folder: Path, edit state: State) {
   // The file may change again while the copy or the design is being written, and then it starts
   // over.
   loop {
-    seen = snapshot(design_file(folder))
+    seen = look_at(design_file(folder))
     if seen.bytes is some(contents) and not state.can_replace(contents) {
       state.copies.names.push(save_copy(folder, contents, edit state.copies.unfinished))
       state.copies.unfinished = none

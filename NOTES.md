@@ -54,7 +54,8 @@ None.
 - When an item is typed, pasted or given another size of text, it grows taller to hold its text
   where there's room. It keeps to the paper that shows in its view, if that's tall enough. Lines
   that still don't fit are flagged, and aren't printed.
-- A character that the font lacks prints as a question mark. Soft hyphens are dropped from text
+- A character that the font lacks prints as a question mark. Its line is measured as it was typed,
+  so near an edge it may have only the flag for that character. Soft hyphens are dropped from text
   that's typed or pasted.
 - Flags don't stop a print, but they're shown first. They move nothing, and change nothing in it.
 - The paper is A5, A4, A3, Letter, Legal or Tabloid, either way up. Changing it stretches the folds

@@ -1,7 +1,10 @@
 # Notes
 
 ## Open questions about the spec
-None.
+- Is a row a recipient if all that it has is in unnamed columns? Those are "ignored", so for now it
+  isn't. Nothing of it could print.
+- Should `y` wait until a long dialog of flags has been scrolled to its end? For now it doesn't, as
+  with `p`. The mailing's dialog counts the flags in its title, and puts long lists of rows last.
 
 ## Rules that must always hold
 1. Every panel has exactly one reverse side, which prints right behind it.
@@ -14,6 +17,10 @@ None.
    instant between looking and saving. A kept copy is never overwritten.
 8. If tearing off the coupons would split my leaflet, I'm told before it prints.
 9. No text prints less than 4 mm from the sheet's edge without a flag.
+10. Each recipient whom I haven't left out gets exactly one sheet, and nobody else's details are on
+    either side of it.
+11. No sheet in a mailing has a flag that I wasn't shown first.
+12. The program never changes my list.
 
 ## Other rules
 - A fold line runs right across the sheet, vertically or horizontally. A new one is folded last, and
@@ -71,3 +78,16 @@ None.
 - With nothing to save, nothing is written, even if design.json has been replaced or deleted.
 - When the program stops, it names every copy that it has made, since a key or a dialog may have
   taken one off the status line unread.
+- A list's quoting is broken if a quote isn't closed, is in an unquoted cell or has text after it.
+  A carriage return by itself outside quotes is refused too. A row's extra cells count even if
+  they're blank. Row 1 is the file's first line, even if that's empty.
+- Trimming and "blank" cover every kind of space, such as a no-break one. A line break in a column's
+  name counts as a space.
+- A field's name has to match but for case, so `{ Name }` and `{}` are fields that the list lacks.
+  So are braces around a field: `{{Name}}` prints the name in braces, and is flagged. A brace with no
+  partner on its line is ordinary text.
+- The sidebar, the status line, the report and the dialog for `p` name an item by its text as it's
+  filled in. Undo and redo keep the recipient who's showing.
+- In a mailing, a split and a fold's problems are flags for everyone. `s` leaves nobody out for a flag
+  that everyone has. The same address in two rows gets two sheets.
+- A save fails if its file is a link to the list, or the list is a link to it.

@@ -1,11 +1,10 @@
 // The state of the editor, and what the user can do to it. This knows nothing about the screen.
 part app_folds, app_items, app_arranging
 
-import unicode
 import ./design { Design, is_line_on }
 import ./folding { Fold, Leaf }
 import ./geometry { Axis, Point, Rect, Span, mm }
-import ./items { Item, Kind, Lettering }
+import ./items { Item, Kind, Lettering, tidied }
 import ./leaflet { Leaflet }
 import ./panels { Face }
 import ./report

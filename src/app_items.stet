@@ -114,14 +114,6 @@ pub fn App.rescue_draft(edit self) {
   if not tidied(@draft).is_empty() { @accept_draft() }
 }
 
-// Pasted text may have a byte-order mark, soft hyphens, tabs, carriage returns, and accents that
-// are apart from their letters.
-fn tidied(typed: Str) -> Text {
-  lines = typed.replace("\r\n", "\n").replace("\r", "\n")
-  visible = lines.replace("\u{feff}", "").replace("\u{ad}", "")
-  unicode.nfc(visible.replace("\t", " ").trim_end())
-}
-
 // An item stays on the paper that's flat in its own view, so that all of it reads upright there.
 fn App.bounds(self, item: Item) -> Rect {
   @leaflet.layout.leaf_with(item.area.middle(), item.view).area.around(item.area)

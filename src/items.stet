@@ -1,4 +1,5 @@
 // The things that are placed on the sheet, and which way up they print.
+import unicode
 import ./folding { Leaf }
 import ./geometry { Pose, Rect, Track, mm }
 import ./layout { Layout }
@@ -30,6 +31,14 @@ pub data Item {
   lettering: Lettering = :body,
   is_centered: Bool = false,
   is_essential: Bool = false,
+}
+
+// Pasted text may have a byte-order mark, soft hyphens, tabs, carriage returns, and accents that
+// are apart from their letters.
+pub fn tidied(typed: Str) -> Text {
+  lines = typed.replace("\r\n", "\n").replace("\r", "\n")
+  visible = lines.replace("\u{feff}", "").replace("\u{ad}", "")
+  unicode.nfc(visible.replace("\t", " ").trim_end())
 }
 
 // The part of the area that text may fill. It's empty if the item is very small.

@@ -1,4 +1,5 @@
-// Well-known ways to fold a sheet of A4 landscape, and random ones, for the tests to share.
+// Well-known ways to fold a sheet of A4 landscape, random ones, and a list of recipients, for the
+// tests to share.
 import ./folding { Flap, Fold, Way }
 import ./geometry { Axis }
 
@@ -32,3 +33,12 @@ pub fn AnyFold.fold(self) -> Fold {
   length = if @axis is :x { 2970 } else { 2100 }
   Fold { axis: @axis, at: length * @twelfths / 12 + @error, flap: @flap, way: @way }
 }
+
+// It has a blank row, blank cells, quoted ones, a short row, and a cell that looks like a field.
+pub const households = `
+  Title,Name,Flat,Street,Town
+  Ms,Ann Lee,,12 High Street,Leeds
+  ,,,,
+  ,"Bob ""Sam"" Roe","Flat 2, rear",3 Mill Lane,York
+  Dr,{Town},,9 Park Row
+  `

@@ -12,6 +12,8 @@ pub type Recipient {
   // The position of each named column, by the name's key.
   columns: Frozen<Map<Text, Size>>,
   cells: List<Text>,
+  // No column's name has more closing braces than this, which limits the search for a field's end.
+  pub readonly most_braces: Int,
 }
 
 // Returns none if the list has no such column. A short row's missing cells are blank.
@@ -66,13 +68,14 @@ pub fn parse(contents: [u8]) -> AddressList {
   // A field is typed within one line.
   names = header.map(name => name.replace("\n", " "))
   columns = Frozen.of(columns_named(names))
+  most_braces = names.map(name => name.count("}")).max() else 0
 
   var recipients = List<Recipient>(), row = 2
   while next_row(edit reader, row) is some(cells) {
     if cells.size > names.size { fail Refusal.extra_cells(row) }
     if columns.any((_, column) => column < cells.size and not cells[column].is_empty()) {
       if recipients.size == max_recipients { fail Refusal.too_many }
-      recipients.push(Recipient { row, columns, cells })
+      recipients.push(Recipient { row, columns, cells, most_braces })
     }
 
     row += 1

@@ -1,4 +1,6 @@
 // Finds what would spoil the printed leaflet.
+import ./addresses { Recipient }
+import ./fields { filled }
 import ./font
 import ./geometry { Point, Rect, mm }
 import ./items { Item }
@@ -12,6 +14,8 @@ const blank_margin = 4 * mm
 
 // The worst come first.
 pub table Problem | message: Str {
+  unknown_field   | "has a field that the list lacks"
+  blank_address   | "comes out blank"
   behind_coupon   | "is essential, but on the back of a coupon"
   on_coupon       | "is essential, but tears off with a coupon"
   not_outside     | "isn't on the outside when the leaflet is closed"
@@ -43,6 +47,27 @@ pub spec fn share_paper(one: Rect, other: Rect) -> Bool {
   covers(one, place) and covers(other, place)
 }
 
+// The flags that only a list can raise. The items have their text as it was typed.
+pub fn field_flags(items: [Item], recipient: Recipient?) -> List<Flag> {
+  claim every flag in result { flag.problem is :unknown_field | :blank_address }
+
+  some(someone) = recipient else return []
+  var unknown = List<Flag>(), blank = List<Flag>()
+  for position, item in items {
+    text = filled(item.text, someone)
+    if text.lacks_column {
+      unknown.push(Flag { item: position, problem: :unknown_field })
+    }
+
+    if item.kind is :address and text.uses_column and text.is_blank() {
+      blank.push(Flag { item: position, problem: :blank_address })
+    }
+  }
+
+  unknown + blank
+}
+
+// All the other flags. The items have their text as it prints.
 pub fn flags_for(items: [Item], layout: Layout) -> List<Flag> {
   // An essential item is flagged if any of it is on the back of a coupon.
   claim every position, item in items {

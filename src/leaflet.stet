@@ -1,19 +1,26 @@
-// A design, with all that's worked out from it.
+// A design, with all that's worked out from it for one recipient, or with no list.
+import ./addresses { Recipient }
 import ./design { Design }
-import ./flags { Flag, flags_for, share_paper }
+import ./fields { filled_items }
+import ./flags { Flag, field_flags, flags_for, share_paper }
+import ./items { Item }
 import ./layout { Layout }
 import ./tearing
 
 // It can only be built whole, so its layout and its flags are never out of date.
 pub type Leaflet {
   pub readonly design: Design,
+  pub readonly recipient: Recipient?,
+  // The design's items as they print, with their fields filled in.
+  pub readonly items: List<Item>,
   pub readonly layout: Layout,
   pub readonly flags: List<Flag>,
   // Tearing off the coupons would leave it in pieces.
   pub readonly is_split: Bool,
 }
   claim @layout == Layout(@design.sheet, @design.folds)
-  claim @flags == flags_for(@design.items, @layout)
+  claim @items == filled_items(@design.items, @recipient)
+  claim @flags == field_flags(@design.items, @recipient) + flags_for(@items, @layout)
   claim @is_split == tearing.is_split(@layout.paper, @design.items)
 
   // An item is flagged as behind a coupon just when it's essential, and some of it is there.
@@ -24,9 +31,10 @@ pub type Leaflet {
       })
   }
 
-pub fn Leaflet.new(take design: Design) -> Leaflet {
+pub fn Leaflet.new(take design: Design, take recipient: Recipient? = none) -> Leaflet {
   layout = Layout(design.sheet, design.folds)
-  flags = flags_for(design.items, layout)
+  items = filled_items(design.items, recipient)
+  flags = field_flags(design.items, recipient) + flags_for(items, layout)
   is_split = tearing.is_split(layout.paper, design.items)
-  Leaflet { design, layout, flags, is_split }
+  Leaflet { design, recipient, items, layout, flags, is_split }
 }

@@ -227,11 +227,11 @@ fn save_print(folder: Path, edit app: App) {
   claim before io.save(path, contents, _) {
     path == print_file(folder)
       and last App.take_print_request returned some(due)
-      and contents == printing.pdf(due.design.items, due.layout).bytes
+      and contents == printing.pdf(due.items, due.layout).bytes
   }
 
   leaflet = app.take_print_request() else return
-  contents = printing.pdf(leaflet.design.items, leaflet.layout)
+  contents = printing.pdf(leaflet.items, leaflet.layout)
   io.save(print_file(folder), contents) catch e { return app.say("The print isn't saved: {e}") }
 
   edge = printing.flip_edge(leaflet.design.sheet)

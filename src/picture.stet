@@ -194,7 +194,7 @@ fn draw_item(edit frame: Frame, zoom: Zoom, leaf: Leaf, app: App, position: Size
   interior = zoom.cells(leaf.on_table()).inset(1)
   if interior.is_empty() { return }
 
-  item = app.leaflet.design.items[position]
+  item = app.leaflet.items[position]
   cells = item_cells(zoom, leaf, item, interior)
   is_flagged = app.leaflet.flags.any(flag => flag.item == position)
   style = Style {

@@ -91,7 +91,7 @@ fn trimming(layout: Layout) -> List<Text> {
 }
 
 pub fn flag_line(flag: Flag, leaflet: Leaflet) -> Text {
-  "{item_name(leaflet.design.items[flag.item])} {flag.problem.message}."
+  "{item_name(leaflet.items[flag.item])} {flag.problem.message}."
 }
 
 const split_line = "Tearing off the coupons splits the leaflet."
@@ -129,7 +129,7 @@ pub fn walk_through(leaflet: Leaflet) -> List<Text> {
     for is_turned in [false, true] {
       view = View { stage, is_turned }
       lines.push("{view_name(view, layout)}: {face_names(layout.faces_in(view), layout)}")
-      for item in leaflet.design.items {
+      for item in leaflet.items {
         if layout.scene(view).shows(item.side, item.area) { lines.push("  {item_name(item)}") }
       }
     }

@@ -1,5 +1,7 @@
 import random
+import ./addresses
 import ./design { Design }
+import ./items { Kind }
 import ./samples { french_fold, letter_fold, parallel_fold, vertical }
 import ./slivers { Model, drawn_model }
 
@@ -110,4 +112,43 @@ test "the user is told of each edge and crease that's in the way, and of no othe
 fn tucking_advice(lines: [Text]) -> List<Text> {
   advice = lines.filter(line => line.contains(" to tuck inside"))
   advice.map(line => copy line.cut_text(" to tuck inside").0).sorted()
+}
+
+// One item with this text, for the first recipient of a list with a Name and a blank Flat.
+fn addressed(kind: Kind, text: Str, name: Str = "Ann Lee") -> Leaflet {
+  var design = Design()
+  design.add_item(Item {
+    kind,
+    text,
+    side: :front,
+    area: Rect.at(500, 500, 850, 400),
+    view: View {},
+  })
+
+  Leaflet(design, addresses.parse("Name,Flat,Imię\n\"{name}\",,Jo").recipients[0])
+}
+
+test "the report and the flags are about the text as it's filled in" {
+  expect walk_through(addressed(:text, `Dear {Name},`)).has(`  Text "Dear Ann Lee,"`)
+  expect warnings(addressed(:text, `{Imię}`)) == []
+  expect warnings(addressed(:text, `{Name}`, "Łukasz"))
+    == [`Text "Łukasz" has a character that the print's font lacks.`]
+  expect warnings(addressed(:address, `{Name}`, "a\n".repeat(7)))
+    == [`Address "a a a a a a a" has more text than fits.`]
+}
+
+test "a field that the list lacks is flagged once, but not in a cell, or with no list" {
+  leaflet = addressed(:text, `{Twon} {x} {Name}`, "Al")
+  expect warnings(leaflet) == [`Text "{Twon} {x} Al" has a field that the list lacks.`]
+  expect warnings(addressed(:text, `{Name}`, `{Twon}`)) == []
+
+  unlisted = Leaflet(leaflet.design)
+  expect warnings(unlisted) == [] and unlisted.items == leaflet.design.items
+}
+
+test "only an address with a field is flagged for coming out blank" {
+  expect warnings(addressed(:address, "\{Name} \{Flat}\n\n\{Flat}", ""))
+    == ["Address comes out blank."]
+  expect warnings(addressed(:address, each("", "\{Flat}\nLeeds"))) == []
+  expect warnings(addressed(:text, `{Flat}`)) == []
 }

@@ -64,7 +64,7 @@ fn sidebar(app: App) {
 
     // The picture often has too few cells for an item's text, so it gets the rows that are left.
     if app.selected is some(position) {
-      item = app.leaflet.design.items[position]
+      item = app.leaflet.items[position]
       ui.column(height: :fill, () => {
         heading(item.kind.title)
         ui.text(item.text)
@@ -116,7 +116,7 @@ fn status_line(app: App) {
   }
 
   if app.selected is some(position) {
-    return ui.label(report.item_summary(app.leaflet.design.items[position], app.leaflet.layout))
+    return ui.label(report.item_summary(app.leaflet.items[position], app.leaflet.layout))
   }
 
   panels = app.leaflet.layout.panels

@@ -58,6 +58,18 @@ pub fn Refusal.reason(self) -> Text {
   }
 }
 
+// What the folder had when it was last looked at. A refused list counts as no list.
+pub type Listing = missing | refused(Refusal) | found(Frozen<AddressList>)
+
+pub fn Listing.of(contents: [u8]) -> Listing {
+  :found(Frozen.of(parse(contents) catch refusal { return :refused(refusal) }))
+}
+
+pub fn Listing.recipient(self, position: Size) -> Recipient? {
+  :found(list) = self else return none
+  list.recipients.get(position)
+}
+
 pub fn parse(contents: [u8]) -> AddressList {
   text = contents.utf8() else fail Refusal.not_utf8
 

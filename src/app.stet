@@ -1,6 +1,7 @@
 // The state of the editor, and what the user can do to it. This knows nothing about the screen.
-part app_folds, app_items, app_arranging
+part app_folds, app_items, app_arranging, app_list
 
+import ./addresses { Listing }
 import ./design { Design, is_line_on }
 import ./folding { Fold, Leaf }
 import ./geometry { Axis, Point, Rect, Span, mm }
@@ -37,6 +38,10 @@ pub type App {
   // The position of an item that's under the cursor.
   pub readonly selected: Size? = none,
   pub readonly mode: Mode = :browsing,
+  pub readonly listing: Listing = :missing,
+  // The position in the list of the recipient who's showing.
+  pub readonly showing: Size = 0,
+  is_list_due: Bool = false,
   clipboard: Item? = none,
   // The leaflet that's to be printed, as it was when its flags were checked.
   due_print: Frozen<Leaflet>? = none,
@@ -57,6 +62,9 @@ pub type App {
   }
 
   claim if @clipboard is some(item) { not item.area.is_empty() }
+
+  // The leaflet is always for the recipient who's said to be showing.
+  claim @leaflet.recipient == @listing.recipient(@showing)
 
   // Only `confirm_print` lets a leaflet with flags go to print.
   claim every method except [confirm_print] {
@@ -185,7 +193,7 @@ fn App.change(edit self, take design: Design) {
 fn App.adopt(edit self, take design: Design, view: View) {
   // An item that's being typed was fitted to the old design.
   if @mode is :typing(_, _) { @finish() }
-  @leaflet = Frozen.of(Leaflet(design))
+  @leaflet = Frozen.of(Leaflet(design, copy @leaflet.recipient))
   @look(view)
 }
 

@@ -8,9 +8,11 @@ import json
 import screen_io { ScreenIo }
 import terminal
 import extra/term_ui as ui
+import ./addresses { Listing }
 import ./app { App }
 import ./design { Design }
 import ./printing
+import ./report
 import ./view
 
 // Lays out a folded leaflet. The design is saved in FOLDER as it changes. Press ? for the keys.
@@ -67,6 +69,8 @@ fn State.has_changes(self) -> Bool { @saved?.value != @app.leaflet.design }
 fn design_file(folder: Path) -> Path { "{folder}/design.json" }
 
 fn print_file(folder: Path) -> Path { "{folder}/print.pdf" }
+
+fn list_file(folder: Path) -> Path { "{folder}/addresses.csv" }
 
 fn file_in(folder: Path, name: Str) -> Path { "{folder}/{name}" }
 
@@ -238,6 +242,19 @@ fn save_print(folder: Path, edit app: App) {
   app.say("Saved print.pdf. Print it at actual size, two-sided, flipped on the {edge} edge.")
 }
 
+fn read_list(folder: Path) -> Listing {
+  seen = look_at(list_file(folder)) catch e { return :refused(:unreadable(e.unquoted())) }
+  Listing.of(seen.bytes else return :missing)
+}
+
+// Reads the list again if that has been asked for.
+fn reread_list(folder: Path, edit app: App) {
+  if not app.take_list_request() { return }
+
+  app.use_list(read_list(folder))
+  app.say(report.list_summary(app.listing))
+}
+
 // Two copies of the program would each save over the other's work.
 fn claim_folder(folder: Path) -> io.Lock {
   io.make_folders(folder) catch e { fail Failure { message: "can't make the folder: {e}" } }
@@ -257,6 +274,7 @@ fn run(folder: Path) -> ui.Ending {
 
   _lock = claim_folder(folder)
   var state = load(folder)
+  state.app.use_list(read_list(folder))
 
   outcome = edit_on_screen(folder, edit state) catch e {
     save_at_exit(folder, edit state)
@@ -274,6 +292,7 @@ fn edit_on_screen(folder: Path, edit state: State) -> ui.Ending {
     ui.run(edit state, options, (edit draft, edit provider) => with ui.View = edit provider {
       view.show(edit draft.app)
       autosave(folder, edit draft)
+      reread_list(folder, edit draft.app)
       save_print(folder, edit draft.app)
     })
   })

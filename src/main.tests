@@ -7,6 +7,7 @@ import server/scenarios {
   write_file,
 }
 import ./items { Item }
+import ./samples { households, mailer_keys }
 
 fn screen(editor: HostProcess) -> Text {
   var pane = tui.Pane.new(80, 24, 0)
@@ -593,5 +594,47 @@ test "a file that comes during a save is kept too, until the instant before it's
 
     if is_late is none { return }
     expect is_late == true or saved_design() == "second" or kept_copies().has("second".bytes)
+  })
+}
+
+const list_path = "mailer/addresses.csv"
+
+fn open_with_list(contents: [u8] = households) -> HostProcess {
+  write_file(list_path, contents)
+  open_editor()
+}
+
+fn saved_print() -> Text { read_file("mailer/print.pdf") else panic("there's no print") }
+
+test "p prints the recipient who's showing, and the design keeps the fields" with scenarios {
+  scenarios.run(main, autostart: false, () => {
+    editor = open_with_list()
+    press(editor, mailer_keys() + ">p", "Saved print.pdf")
+    expect saved_print().contains(`(Bob "Sam" Roe)`) and not saved_print().contains("Ann")
+
+    _ = tasks.sleep(1s)
+    expect saved_design().contains(`{Title} {Name}`) and not saved_design().contains("Bob")
+    before = disk_changes()
+    press(editor, "><L", "The list has 3 recipients.")
+    editor.type_text("q")
+    expect editor.wait_for_exit(2s) == 0 and disk_changes() == before
+  })
+}
+
+test "L reads the list again, and goes back to the first recipient" with scenarios {
+  scenarios.run(main, autostart: false, () => {
+    editor = open_editor()
+    press(editor, "t\{Name}\rL", "There's no list.")
+    write_file(list_path, households)
+    press(editor, "L<", "Recipient 3 of 3, row 5")
+
+    write_file(list_path, "Name\n\nCy")
+    press(editor, "<", "Recipient 2 of 3, row 4")
+    press(editor, "L", "Recipient 1 of 1, row 3")
+
+    main_host().edit_disk(disk => disk.denied = [list_path])
+    press(editor, "L", "it can't be read")
+    press(editor, "p", "Saved print.pdf")
+    expect saved_print().contains(`({Name})`) and not screen(editor).contains("Recipient")
   })
 }

@@ -1,5 +1,6 @@
 // Says in words what the program has worked out.
 import unicode
+import ./addresses { Listing }
 import ./flags { Flag }
 import ./folding { Fold }
 import ./geometry { Axis, Rect, Span, in_mm }
@@ -45,6 +46,19 @@ pub fn item_name(item: Item) -> Text {
 
   start = unicode.first_graphemes(words, 18)
   "{item.kind.title} \"{start}{if start.size < words.size { "…" } else { "" }}\""
+}
+
+pub fn list_summary(listing: Listing) -> Text {
+  match listing {
+    :missing => "There's no list. Save one as addresses.csv in the leaflet's folder."
+    :refused(refusal) => "There's no list. addresses.csv is refused: {refusal.reason()}."
+    :found(list) => "The list has {list.recipients.size.with_noun("recipient", "recipients")}."
+  }
+}
+
+pub fn recipient_name(listing: Listing, position: Size) -> Text? {
+  :found(list) = listing else return none
+  "Recipient {position + 1} of {list.recipients.size}, row {list.recipients[position].row}"
 }
 
 pub fn panel_facts(layout: Layout) -> List<Text> {

@@ -18,6 +18,7 @@ pub fn show(edit app: App) {
   })
 
   title_bar(app)
+  recipient_bar(app)
   ui.with_size((columns, _) => ui.row(height: :fill, gap: 1, () => {
     ui.canvas((edit frame) => picture.draw(edit frame, app))
     if columns >= 2 * sidebar_width { sidebar(app) }
@@ -56,6 +57,15 @@ fn title_bar(app: App) {
   })
 }
 
+// It has a row of its own, since the sidebar is too narrow for the longest name.
+fn recipient_bar(app: App) {
+  name = report.recipient_name(app.listing, app.showing) else return
+  ui.row(gap: 2, padding: (1, 0), () => {
+    ui.label(name, style: Style { bold: true })
+    if app.mode is :browsing { hints("<,> step  L reread the list") }
+  })
+}
+
 fn heading(title: Str) { ui.label(title, style: Style { color: :cyan, bold: true }) }
 
 fn sidebar(app: App) {
@@ -74,6 +84,11 @@ fn sidebar(app: App) {
 }
 
 fn findings(app: App) {
+  if app.listing is :refused(refusal) {
+    heading("addresses.csv is refused")
+    ui.text("Why: {refusal.reason()}.", style: Style { color: :red })
+  }
+
   heading("Folds")
   if app.leaflet.design.folds.is_empty() {
     ui.text("None yet. Point where one should go, and press v or h.")
@@ -96,6 +111,7 @@ fn findings(app: App) {
 fn report_dialog(edit app: App) {
   ui.dialog("report", "Report", width: :percent(90), height: :percent(90), () => {
     ui.scroll("lines", () => {
+      if report.recipient_name(app.listing, app.showing) is some(name) { ui.text(name) }
       findings(app)
       heading("What the reader meets")
       for line in report.walk_through(app.leaflet) { ui.text(line) }
@@ -180,6 +196,7 @@ fn browsing_keys(edit app: App) {
   if ui.is_pressed(:char('n')) { app.offer_sheet(app.leaflet.design.sheet) }
   if ui.is_pressed(:char('?')) { app.open_help() }
   if ui.is_pressed(:char('p')) { app.ask_to_print() }
+  list_keys(edit app)
   if ui.is_pressed(:char('i')) { app.open_report() }
   if ui.is_pressed(:char('q')) { ui.quit() }
 }
@@ -197,6 +214,12 @@ fn item_keys(edit app: App) {
   if ui.is_pressed(:char('e')) { app.toggle_essential() }
   if ui.is_pressed(:char('x')) { app.cut() }
   if ui.is_pressed(:char('y')) { app.paste() }
+}
+
+fn list_keys(edit app: App) {
+  if ui.is_pressed(:char('>')) { app.step_recipient(1) }
+  if ui.is_pressed(:char('<')) { app.step_recipient(-1) }
+  if ui.is_pressed(:char('L')) { app.ask_to_read_list() }
 }
 
 fn adjustment(action: Str) -> Point? {
@@ -224,6 +247,14 @@ fn typing_dialog(edit app: App, kind: Kind) {
   ui.dialog("typing", kind.title, width: :fixed(60), gap: 1, () => {
     if ui.text_input("draft", edit app.draft, max_rows: 10) { app.accept_draft() }
     hints("Enter done  Ctrl-J new line  Esc cancel")
+
+    // If there are very many, they scroll by themselves, so that the draft stays in view.
+    if app.listing is :found(list) {
+      ui.scroll("fields", takes_focus: false, height: :at_most(8), () => {
+        ui.text("Fields: {list.names.map(name => "\{{name}}").join(" ")}")
+      })
+    }
+
     if ui.is_pressed(:escape) { app.finish() }
   })
 }
@@ -290,6 +321,8 @@ const help = [
   ("n", "Choose the paper"),
   ("i", "Read the report: flags, trimming and each stage"),
   ("p", "Save the two flat sides as a PDF, for printing"),
+  ("\{Name}", "In any text, stands for that column of addresses.csv"),
+  ("< > L", "Show the previous or next recipient, or reread the list"),
   ("q", "Quit. The design is saved as you go"),
 ]
 

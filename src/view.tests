@@ -1,7 +1,9 @@
 // A Session runs the view with no terminal.
+import ./addresses { Listing }
 import ./design { Design }
 import ./geometry { Rect, Span }
 import ./items { Item }
+import ./samples { households, mailer_keys }
 import ./scene { View }
 
 const up = "\x1b[A"
@@ -19,8 +21,9 @@ fn render(edit session: ui.Session, edit app: App) -> tui.Frame {
 }
 
 // Returns the state and the screen after these keys are typed.
-fn typing(keys: Str) -> (App, Text) {
+fn typing(keys: Str, listing: Listing = :missing) -> (App, Text) {
   var app = App(Design()), session = ui.Session.new((80, 24))
+  app.use_list(listing)
   session.send_keys(keys)
   screen = render(edit session, edit app).text()
   (app, screen)
@@ -454,4 +457,66 @@ test "the README's first mailer ends with no flags" {
   keys = folded + outside + inside
   expect app_after(keys).leaflet.flags.map(flag => flag.problem) == [:behind_coupon]
   expect warnings_after(keys + "m" + up.repeat(4) + "\r") == []
+}
+
+fn with_households(keys: Str) -> (App, Text) { typing(keys, Listing.of(households)) }
+
+test "one recipient shows at a time, and the steps wrap round" {
+  (keys, name, address) = each(
+    ("", "Recipient 1 of 3, row 2", "Ms Ann Lee\n12 High Street\nLeeds"),
+    (">", "Recipient 2 of 3, row 4", "Bob \"Sam\" Roe\nFlat 2, rear\n3 Mill Lane\nYork"),
+    (">>", "Recipient 3 of 3, row 5", "Dr \{Town}\n9 Park Row"),
+    (">>>", "Recipient 1 of 3, row 2", "Ms Ann Lee\n12 High Street\nLeeds"),
+    ("<", "Recipient 3 of 3, row 5", "Dr \{Town}\n9 Park Row"),
+  )
+  (app, screen) = with_households(mailer_keys() + keys)
+  expect screen.contains(name) and app.leaflet.items[1].text == address
+  expect report.warnings(app.leaflet.value) == []
+
+  // It's in the picture, the sidebar and the status line.
+  expect screen.count(address[..5]) == 3 and not screen.contains(`{Name}`)
+}
+
+test "stepping isn't an edit, and an undo keeps the recipient" {
+  keys = "t\{Name}\rj"
+  expect with_households(keys + ">u").0.leaflet.design == app_after(keys + "u").leaflet.design
+  expect with_households(keys + "u>U").0.leaflet.design == app_after(keys).leaflet.design
+  expect with_households(keys + ">uz").0.leaflet.items[0].text == `Bob "Sam" Roe`
+}
+
+test "the report is for the recipient who's showing" {
+  screen = with_households("t\{Town}\r>i").1
+  expect screen.contains("│ Recipient 2 of 3, row 4")
+  expect screen.contains(`  Text "York"`)
+}
+
+test "typing shows the columns, and retyping shows the fields" {
+  expect with_households("t").1.contains(`Fields: {Title} {Name} {Flat} {Street} {Town}`)
+  expect not screen_after("t").contains("Fields")
+  expect with_households("tDear \{name},\r>\r").0.draft == `Dear {name},`
+}
+
+test "an item grows for its text as typed, and never for a recipient" {
+  tall = Listing.of("Name\n\"{"a\n".repeat(30)}\"")
+  keys = "t" + "\{Name}\n".repeat(8) + "\r" + each("", "z", "xy", "\r\r")
+  expect typing(keys, tall).0.leaflet.items[0].area == items_after(keys)[0].area
+}
+
+test "the sidebar says why a list is refused, and braces are then ordinary text" {
+  (app, screen) = typing("t\{Name}\r", Listing.of("Name,Town\nAnn,Flat 2,Leeds"))
+  expect screen.contains("addresses.csv is refused") and screen.contains("row 2 has more cells")
+  expect app.leaflet.items[0].text == `{Name}` and app.leaflet.flags.is_empty()
+  expect screen_after(each("<", ">")).contains("There's no list.")
+}
+
+test "the longest name of a recipient fits" {
+  screen = typing("<", Listing.of("Name\n" + "Ann\n\n".repeat(5000))).1
+  expect screen.contains("Recipient 5000 of 5000, row 10000")
+}
+
+test "however many columns there are, what's being typed can be seen" {
+  names = List.filled_by(300, number => "Column {number}").join(",")
+  (paging, name) = each(("", `{Column 0}`), (page_down.repeat(20), "299}"))
+  screen = typing("tfirst\nsecond\nthird" + paging, Listing.of("{names}\nAnn")).1
+  expect ["first", "second", "third", name].all(text => screen.contains(text))
 }

@@ -1,4 +1,5 @@
-// Writes the two flat sides as a PDF file, the front and then the back, at their real size.
+// Writes the two flat sides as a PDF file, the front and then the back, at their real size. A
+// mailing has those two pages for each of its sheets.
 import ./font
 import ./geometry { Axis, Rect, Span, mm }
 import ./items { Item }
@@ -14,21 +15,54 @@ pub fn flip_edge(sheet: Sheet) -> Str {
   if sheet.orientation is :landscape { "short" } else { "long" }
 }
 
-pub fn pdf(items: [Item], layout: Layout) -> Text {
+pub fn pdf(items: [Item], layout: Layout) -> Text { pdf_of_sheets([copy items], layout) }
+
+// Each sheet has its own items, and they're all folded alike.
+pub fn pdf_of_sheets(sheets: [List<Item>], layout: Layout) -> Text {
   sheet = layout.panels.sheet
   duplex = if flip_edge(sheet) == "short" { "DuplexFlipShortEdge" } else { "DuplexFlipLongEdge" }
   size = "[0 0 {points(sheet.length(:x))} {points(sheet.length(:y))}]"
-  fonts = "<< /Font << /Regular 7 0 R /Bold 8 0 R >> >>"
-  file([
+
+  // After the first two objects come the pages, then their contents, and then the fonts.
+  count = 2 * sheets.size
+  (first_page, first_stream, first_font) = (3, 3 + count, 3 + 2 * count)
+  kids = List.filled_by(count, number => "{first_page + number} 0 R").join(" ")
+  fonts = "<< /Font << /Regular {first_font} 0 R /Bold {first_font + 1} 0 R >> >>"
+
+  var objects: List<Text> = [
     "<< /Type /Catalog /Pages 2 0 R /ViewerPreferences << /Duplex /{duplex} /PrintScaling /None >> >>",
-    "<< /Type /Pages /Kids [3 0 R 4 0 R] /Count 2 >>",
-    "<< /Type /Page /Parent 2 0 R /MediaBox {size} /Resources {fonts} /Contents 5 0 R >>",
-    "<< /Type /Page /Parent 2 0 R /MediaBox {size} /Resources {fonts} /Contents 6 0 R >>",
-    stream(page(:front, items, layout)),
-    stream(page(:back, items, layout)),
+    "<< /Type /Pages /Kids [{kids}] /Count {count} >>",
+  ]
+  for number in 0..count {
+    objects.push(
+      "<< /Type /Page /Parent 2 0 R /MediaBox {size} /Resources {fonts} /Contents {first_stream + number} 0 R >>"
+    )
+  }
+
+  objects.append(streams(sheets, layout))
+  objects.append([
     "<< /Type /Font /Subtype /Type1 /BaseFont /Helvetica /Encoding /WinAnsiEncoding >>",
     "<< /Type /Font /Subtype /Type1 /BaseFont /Helvetica-Bold /Encoding /WinAnsiEncoding >>",
   ])
+  file(objects)
+}
+
+// Returns the contents of every page.
+fn streams(sheets: [List<Item>], layout: Layout) -> List<Text> {
+  // Both sides of a sheet are drawn from that sheet's items alone.
+  claim result.size == 2 * sheets.size
+  claim every position, items in sheets {
+    result[2 * position] == stream(page(:front, items, layout))
+      and result[2 * position + 1] == stream(page(:back, items, layout))
+  }
+
+  var pages = List<Text>()
+  for items in sheets {
+    pages.push(stream(page(:front, items, layout)))
+    pages.push(stream(page(:back, items, layout)))
+  }
+
+  pages
 }
 
 fn page(side: Side, items: [Item], layout: Layout) -> Text {

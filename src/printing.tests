@@ -72,8 +72,9 @@ fn entry(written: Str, number: Str, after: Str, until: Str) -> Text {
   rest.cut_text(until).0
 }
 
-fn read_page(written: Str, side: Side) -> Page {
-  number = entry(written, "2", "/Kids [", "]").words().list()[if side is :front { 0 } else { 3 }]
+fn read_page(written: Str, side: Side, sheet: Int = 0) -> Page {
+  kids = entry(written, "2", "/Kids [", "]").words().list()
+  number = kids[6 * sheet + if side is :front { 0 } else { 3 }]
   size = entry(written, number, "/MediaBox [0 0 ", "]").words().list()
   contents = entry(written, entry(written, number, "/Contents ", " "), "stream\n", "endstream")
   commands = contents.lines().map(line => line.words().map(word => copy word))
@@ -226,4 +227,25 @@ test "text is flagged just when the PDF has some of it within 4 mm of an edge" (
 
     expect flags_for([item], layout).any(flag => flag.problem is :near_edge) == is_in_margin
   }
+}
+
+test "each sheet of many has the same two pages as it would have alone" (seed: u64) {
+  var rng = random.new(seed)
+  model = drawn_model(edit rng)
+  layout = Layout(model.sheet, model.folds)
+  sheets = List.filled_by(1 + rng.below(6), number => {
+    ["a{number}", "b{number}"].filter_map(text => drawn_item(edit rng, model, text, 0))
+  })
+
+  written = pdf_of_sheets(sheets, layout)
+  expect entry(written, "2", "/Count ", " ") == "{2 * sheets.size}"
+  expect entry(written, "2", "/Kids [", "]").count("R") == 2 * sheets.size
+  for position, items in sheets {
+    for side in Side.all {
+      expect read_page(written, side, position) == read_page(pdf(items, layout), side)
+    }
+  }
+
+  expect entry(written, entry(written, "4", "/Regular ", " "), "/BaseFont ", " ") == "/Helvetica"
+  expect entry(written, entry(written, "4", "/Bold ", " "), "/BaseFont ", " ") == "/Helvetica-Bold"
 }

@@ -38,3 +38,10 @@ pub fn Leaflet.new(take design: Design, take recipient: Recipient? = none) -> Le
   is_split = tearing.is_split(layout.paper, design.items)
   Leaflet { design, recipient, items, layout, flags, is_split }
 }
+
+// Returns the flags that it would have for another recipient, without folding it again.
+pub fn Leaflet.flags_of(self, recipient: Recipient) -> List<Flag> {
+  claim result == Leaflet(@design, recipient).flags
+
+  field_flags(@design.items, recipient) + flags_for(filled_items(@design.items, recipient), @layout)
+}

@@ -7,6 +7,7 @@ import ./geometry { Axis, Rect, Span, in_mm }
 import ./items { Item }
 import ./layout { Layout, TightFit }
 import ./leaflet { Leaflet }
+import ./mailing { Mailing }
 import ./panels { Face }
 import ./scene { View }
 
@@ -117,8 +118,15 @@ pub fn warnings(leaflet: Leaflet) -> List<Text> {
   claim every position, flag in leaflet.flags { result[position] == flag_line(flag, leaflet) }
   claim if leaflet.is_split { result.has(split_line) }
 
+  leaflet.flags.map(flag => flag_line(flag, leaflet)) + paper_warnings(leaflet)
+}
+
+// These aren't about any one item, and are the same for every recipient.
+pub fn paper_warnings(leaflet: Leaflet) -> List<Text> {
+  claim if leaflet.is_split { result.has(split_line) }
+
   layout = leaflet.layout
-  var lines = leaflet.flags.map(flag => flag_line(flag, leaflet))
+  var lines = List<Text>()
   if leaflet.is_split { lines.push(split_line) }
   for position in layout.unmade_folds {
     lines.push("Fold {position + 1} is too near an edge or another crease, so it isn't made.")
@@ -133,6 +141,29 @@ pub fn warnings(leaflet: Leaflet) -> List<Text> {
   }
 
   lines
+}
+
+// It names the item by its text as typed, since that's the same for every row.
+pub fn mailing_flag_line(flag: Flag, rows: [Int], mailing: Mailing) -> Text {
+  line = "{item_name(mailing.leaflet.design.items[flag.item])} {flag.problem.message}."
+  if mailing.is_everyone(rows) { return for_everyone(line) }
+  "{line} For {if rows.size == 1 { "row" } else { "rows" }} {rows.map(row => "{row}").join(", ")}."
+}
+
+pub fn for_everyone(line: Str) -> Text { "{line} For everyone." }
+
+// Everything that's flagged for anybody, once each. The shortest lists of rows come first, so that
+// a long one can't push the other flags out of sight.
+pub fn mailing_warnings(mailing: Mailing) -> List<Text> {
+  claim every flag, rows in mailing.flagged { result.has(mailing_flag_line(flag, rows, mailing)) }
+  claim every line in paper_warnings(mailing.leaflet.value) { result.has(for_everyone(line)) }
+
+  entries = mailing.flagged.entry_list().sorted_by(entry => {
+    (if mailing.is_everyone(entry.value) { 0 } else { entry.value.size }, Int(entry.key.problem))
+  })
+
+  paper_warnings(mailing.leaflet.value).map(line => for_everyone(line))
+    + entries.map(entry => mailing_flag_line(entry.key, entry.value, mailing))
 }
 
 // What the reader meets in each view, from the closed leaflet to the flat sheet.

@@ -7,6 +7,7 @@ import ./folding { Fold, Leaf }
 import ./geometry { Axis, Point, Rect, Span, mm }
 import ./items { Item, Kind, Lettering, tidied }
 import ./leaflet { Leaflet }
+import ./mailing { Choice, Mailing, uses_column }
 import ./panels { Face }
 import ./report
 import ./scene { Scene, View }
@@ -24,6 +25,7 @@ pub type Mode =
   | resizing(Size)
   | choosing_sheet(Sheet)
   | confirming_print
+  | confirming_mailing(Frozen<Mailing>)
   | reading_help
   | reading_report
 
@@ -41,10 +43,11 @@ pub type App {
   pub readonly listing: Listing = :missing,
   // The position in the list of the recipient who's showing.
   pub readonly showing: Size = 0,
-  is_list_due: Bool = false,
+  due_reading: Purpose? = none,
   clipboard: Item? = none,
   // The leaflet that's to be printed, as it was when its flags were checked.
   due_print: Frozen<Leaflet>? = none,
+  due_mailing: MailingRequest? = none,
   past: List<Version> = [],
   future: List<Version> = [],
   // All the steps of one move or resize are undone together.
@@ -72,8 +75,19 @@ pub type App {
       or not (@due_print is some(due) and (due.flags.size > 0 or due.is_split))
   }
 
+  // Only `confirm_mailing` lets a mailing with flags be saved, or leaves anybody out.
+  claim every method except [confirm_mailing] {
+    @due_mailing == old @due_mailing
+      or if @due_mailing is some(due) {
+        due.choice is :everybody
+          and due.mailing.flagged.is_empty()
+          and not due.mailing.leaflet.is_split
+      }
+  }
+
 pub fn App.new(take design: Design) -> App {
   claim result.leaflet.design == design and result.due_print is none
+  claim result.due_mailing is none
 
   cursor = design.sheet.area().middle()
   var app = App { leaflet: Frozen.of(Leaflet(design)), cursor }

@@ -11,6 +11,7 @@ import extra/term_ui as ui
 import ./addresses { Listing }
 import ./app { App }
 import ./design { Design }
+import ./mailing { Mailing }
 import ./printing
 import ./report
 import ./view
@@ -29,13 +30,18 @@ const save_delay = 250ms
 claim never uses printing.pdf except [save_print]
 claim never uses App.confirm_print except [view.print_dialog]
 
+// The same goes for a mailing.
+claim never uses printing.pdf_of_sheets except [save_print, Mailing.pdf]
+claim never uses Mailing.pdf except [save_mailing]
+claim never uses App.confirm_mailing except [view.mailing_dialog]
+
 // Nothing is saved until the folder is locked, and its design has been read or found missing.
 claim before save(_, _) { claim_folder returned _ and load returned _ }
 claim before io.save(_, _, _) { claim_folder returned _ and load returned _ }
 
 // Only `save` can replace design.json, and nothing can replace a copy.
 claim never uses files except [files.read, io.make_folders, io.lock, save, io.save]
-claim never uses io.save except [save_print]
+claim never uses io.save except [save_print, save_mailing]
 
 type Failure { message: LogLine }
 
@@ -69,6 +75,8 @@ fn State.has_changes(self) -> Bool { @saved?.value != @app.leaflet.design }
 fn design_file(folder: Path) -> Path { "{folder}/design.json" }
 
 fn print_file(folder: Path) -> Path { "{folder}/print.pdf" }
+
+fn mailing_file(folder: Path) -> Path { "{folder}/mailing.pdf" }
 
 fn list_file(folder: Path) -> Path { "{folder}/addresses.csv" }
 
@@ -249,10 +257,33 @@ fn read_list(folder: Path) -> Listing {
 
 // Reads the list again if that has been asked for.
 fn reread_list(folder: Path, edit app: App) {
-  if not app.take_list_request() { return }
-
+  purpose = app.take_list_request() else return
   app.use_list(read_list(folder))
-  app.say(report.list_summary(app.listing))
+  match purpose {
+    :to_look => app.say(report.list_summary(app.listing))
+    :to_mail => app.ask_to_mail()
+  }
+}
+
+// Saves a mailing if one has been asked for.
+fn save_mailing(folder: Path, edit app: App) {
+  claim before io.save(path, contents, _) {
+    path == mailing_file(folder)
+      and last App.take_mailing_request returned some(due)
+      and contents == due.mailing.pdf(due.mailing.chosen(due.choice)).bytes
+  }
+
+  request = app.take_mailing_request() else return
+  recipients = request.mailing.chosen(request.choice)
+  if recipients.is_empty() { return app.say("That leaves nobody, so nothing is saved.") }
+
+  contents = request.mailing.pdf(recipients)
+  io.save(mailing_file(folder), contents) catch e { return app.say("The mailing isn't saved: {e}") }
+
+  counts =
+    "{recipients.size} saved, {request.mailing.list.recipients.size - recipients.size} left out"
+  edge = printing.flip_edge(request.mailing.leaflet.design.sheet)
+  app.say("Saved mailing.pdf: {counts}. Flip it on the {edge} edge.")
 }
 
 // Two copies of the program would each save over the other's work.
@@ -294,6 +325,7 @@ fn edit_on_screen(folder: Path, edit state: State) -> ui.Ending {
       autosave(folder, edit draft)
       reread_list(folder, edit draft.app)
       save_print(folder, edit draft.app)
+      save_mailing(folder, edit draft.app)
     })
   })
 

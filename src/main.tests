@@ -638,3 +638,163 @@ test "L reads the list again, and goes back to the first recipient" with scenari
     expect saved_print().contains(`({Name})`) and not screen(editor).contains("Recipient")
   })
 }
+
+fn saved_mailing() -> Text? { read_file("mailer/mailing.pdf") }
+
+fn pages_of(pdf: Str) -> List<Text> {
+  pdf.split_text(">>\nstream\n").list()[1..].map(rest => copy rest.cut_text("endstream").0)
+}
+
+fn mailing_pages() -> List<Text> { pages_of(saved_mailing() else panic("there's no mailing")) }
+
+// Esc by itself is only told from the start of another key after a pause.
+fn press_escape(editor: HostProcess) { press(editor, "\x1b", "? help") }
+
+test "P saves two pages for each recipient, just as p would print them" with scenarios {
+  scenarios.run(main, autostart: false, () => {
+    contents = each(copy households, "\u{feff}" + households.replace("\n", "\r\n"))
+    editor = open_with_list(contents)
+    press(editor, mailer_keys() + ">P", "3 saved, 0 left out. Flip it on the short edge.")
+    expect mailing_pages().size == 6 and read_file("mailer/print.pdf") is none
+    expect screen(editor).contains("Recipient 1 of 3, row 2")
+
+    press(editor, "oo \x1b[A" + "\x1b[D".repeat(30) + "tDear \{name},\rP", "Dear Ann Lee,")
+    _ = tasks.sleep(1s)
+    pages = mailing_pages()
+    expect pages[0].contains("(Dear Ann Lee,)") and pages.size == 6
+    expect saved_design().contains(`Dear {name},`) and not saved_design().contains("Ann")
+
+    for position, name in ["Ann", "Bob", `{Town}`] {
+      press(editor, "p", "Saved print.pdf")
+      expect pages_of(saved_print()) == pages[2 * position..2 * position + 2]
+      expect pages.count(page => page.contains(name)) == 2 and saved_print().count(name) == 2
+      press(editor, ">", "Recipient {(position + 1) % 3 + 1}")
+    }
+
+    expect mailing_pages() == pages and read_file(list_path) == contents
+  })
+}
+
+test "a dialog gives the flagged rows, and what's saved is what was checked" with scenarios {
+  scenarios.run(main, autostart: false, () => {
+    editor = open_with_list()
+    press(editor, mailer_keys(), "Address \"Ms Ann Lee")
+    more = "\n,Łukasz Nowak,,1 Elm Road,Hull\n,Cy Day,,\"a\nb\nc\nd\ne\",Bath\n"
+    write_file(list_path, households + more)
+    press(editor, "P", "despite 2 flags")
+    expect dialog_text(editor).contains(
+      `! Address "{Title} {Name} {Fl…" has more text than fits. For row 7. `
+        + `! Address "{Title} {Name} {Fl…" has a character that the print's font lacks. For row 6.`
+    )
+    press_escape(editor)
+    expect saved_mailing() is none
+
+    press(editor, "P", "s leave out the rows")
+    press(editor, "s", "3 saved, 2 left out")
+    expect mailing_pages().size == 6 and not mailing_pages().any(page => page.contains("Nowak"))
+
+    press(editor, "P", "despite 2 flags")
+    if each(false, true) {
+      write_file(list_path, "Name\nSomebody else")
+    } else {
+      main_host().edit_disk(disk => _ = disk.files.swap_remove(list_path))
+    }
+
+    press(editor, "y", "5 saved, 0 left out")
+    expect mailing_pages().size == 10 and mailing_pages()[7].contains("(?ukasz Nowak)")
+    press(editor, "<", "85 × 40 mm")
+  })
+}
+
+// Returns the words in the mailing's dialog, however they're wrapped.
+fn dialog_text(editor: HostProcess) -> Text {
+  lines = screen(editor).lines().map(line => copy line.char_list().first_items(77))
+  inside = lines.filter(line => line.size == 77 and line[2] == '│').flat_map(line => copy line[3..])
+  inside.map(char => "{char}").join("").words().list().join(" ")
+}
+
+test "P flags a row that isn't showing" with scenarios {
+  scenarios.run(main, autostart: false, () => {
+    editor = open_with_list("Name\nAnn Lee\nChristopher Wood\n")
+    press(editor, "t\{Name}\rjm\x1b[D\rr" + "\x1b[D".repeat(25) + "\r", "37 × 20 mm")
+    expect not screen(editor).contains("Flagged")
+    press(editor, "P", "despite 1 flag?")
+    expect dialog_text(editor).contains("is too near the edge for most printers. For row 3.")
+    expect screen(editor).contains("Recipient 1 of 2, row 2")
+    _ = tasks.sleep(1s)
+    expect saved_items()[0].area.x.start == 0
+  })
+}
+
+test "a flag that everyone has can't be left out" with scenarios {
+  scenarios.run(main, autostart: false, () => {
+    editor = open_with_list()
+    press(editor, mailer_keys() + "\r\x7f\x7f\x7f\x7fwon}\rP", "despite 1 flag?")
+    expect dialog_text(editor).contains("has a field that the list lacks. For everyone.")
+    expect not screen(editor).contains("s leave")
+
+    editor.type_text("sP\r ")
+    _ = tasks.sleep(1s)
+    expect saved_mailing() is none
+    press(editor, "y", "3 saved, 0 left out")
+  })
+}
+
+test "s leaves out a blank address, and saves nothing if nobody is left" with scenarios {
+  scenarios.run(main, autostart: false, () => {
+    editor = open_with_list("Name,Phone\nAnn Lee,555 0101\n,555 0102\n")
+    press(editor, "a\{Name}\rP", `Address "{Name}" comes out blank. For row 3.`)
+    press(editor, "s", "1 saved, 1 left out")
+    earlier = mailing_pages()
+    expect earlier.size == 2
+
+    write_file(list_path, "Name,Phone\nŁukasz\n,555 0102\n")
+    press(editor, "Ps", "That leaves nobody")
+    expect mailing_pages() == earlier
+  })
+}
+
+test "a field on a cover that folds down prints upside down for everybody" with scenarios {
+  scenarios.run(main, autostart: false, () => {
+    editor = open_with_list()
+    press(editor, "hftFor \{Name}\rP", "3 saved")
+    for position, name in ["Ann Lee", `Bob "Sam" Roe`, `{Town}`] {
+      press(editor, "", "For {name}")
+      expect not mailing_pages()[2 * position].contains("Tj")
+      back = mailing_pages()[2 * position + 1]
+      expect back.contains("Tf -1 0 0 -1 ") and back.contains("(For {name})")
+      editor.type_text(">")
+    }
+  })
+}
+
+test "a refused list leaves an earlier mailing alone, and the editor still works" with scenarios {
+  scenarios.run(main, autostart: false, () => {
+    (contents, reason) = each(
+      (concat(["Name,name\na,b"]), "row 1 repeats"),
+      (concat(["Name,Town\nAnn,Flat 2,Leeds"]), "row 2 has more cells"),
+      (concat(["Name\nAnn\n\"Bob"]), "row 3 has broken quoting"),
+      (concat(["Name"]), "no recipients"),
+      (concat(["Name\nRen", [0xe9]]), "isn't UTF-8"),
+      (concat(["Name\n", "Ann\n".repeat(5001)]), "over 5,000"),
+    )
+    write_file("mailer/mailing.pdf", "earlier")
+    editor = open_with_list(contents)
+    expect screen(editor).contains(reason)
+    press(editor, "t\{Name}\rP", "There's no list.")
+    expect saved_mailing() == "earlier" and read_file_bytes(list_path) == contents
+  })
+}
+
+test "P saves nothing with no list, or if no item uses a column" with scenarios {
+  scenarios.run(main, autostart: false, () => {
+    editor = open_editor()
+    press(editor, "t\{Name}\rp", "Saved print.pdf")
+    expect saved_print().contains(`({Name})`)
+    press(editor, "P", "There's no list.")
+
+    write_file(list_path, households)
+    press(editor, "u" + mailer_keys("Jo Smith\nHigh St") + "P", "No item uses a column")
+    expect saved_mailing() is none
+  })
+}

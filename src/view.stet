@@ -4,6 +4,7 @@ import extra/tui { Key, Style }
 import ./app { App }
 import ./geometry { Point, in_mm, mm }
 import ./items { Kind }
+import ./mailing { Mailing }
 import ./picture
 import ./report
 import ./sheet { Sheet, all_sheets }
@@ -40,6 +41,7 @@ fn keys(edit app: App) {
     }
     :choosing_sheet(offered) => sheet_dialog(edit app, offered)
     :confirming_print => print_dialog(edit app)
+    :confirming_mailing(mailing) => mailing_dialog(edit app, copy mailing)
     :reading_help => help_dialog(edit app)
     :reading_report => report_dialog(edit app)
   }
@@ -62,7 +64,7 @@ fn recipient_bar(app: App) {
   name = report.recipient_name(app.listing, app.showing) else return
   ui.row(gap: 2, padding: (1, 0), () => {
     ui.label(name, style: Style { bold: true })
-    if app.mode is :browsing { hints("<,> step  L reread the list") }
+    if app.mode is :browsing { hints("<,> step  L reread  P save the mailing") }
   })
 }
 
@@ -219,7 +221,8 @@ fn item_keys(edit app: App) {
 fn list_keys(edit app: App) {
   if ui.is_pressed(:char('>')) { app.step_recipient(1) }
   if ui.is_pressed(:char('<')) { app.step_recipient(-1) }
-  if ui.is_pressed(:char('L')) { app.ask_to_read_list() }
+  if ui.is_pressed(:char('L')) { app.ask_to_read_list(:to_look) }
+  if ui.is_pressed(:char('P')) { app.ask_to_read_list(:to_mail) }
 }
 
 fn adjustment(action: Str) -> Point? {
@@ -304,6 +307,39 @@ fn print_dialog(edit app: App) {
   })
 }
 
+fn mailing_dialog(edit app: App, mailing: Frozen<Mailing>) {
+  proved require app.mode == :confirming_mailing(mailing)
+
+  // A mailing is only confirmed in a dialog that lists all of its flags.
+  claim before App.confirm_mailing(confirming, _) {
+    confirming.mode is :confirming_mailing(confirmed)
+      and every warning in report.mailing_warnings(confirmed.value) {
+        any ui.text(line) returned _ { line == "! {warning}" }
+      }
+  }
+
+  // That takes `y` for everybody, or `s` to leave rows out.
+  claim before App.confirm_mailing(_, choice) {
+    last ui.is_pressed(key: :char(if choice is :everybody { 'y' } else { 's' })) returned true
+  }
+
+  warnings = report.mailing_warnings(mailing.value)
+  title = "Save the mailing, despite {warnings.size.with_noun("flag", "flags")}?"
+  ui.dialog("mailing", title, width: :fixed(76), () => {
+    skip_hint = if mailing.names_rows() { "  s leave out the rows" } else { "" }
+    hints("y save for everybody{skip_hint}  Esc go back  PgDn scroll")
+    for warning in warnings { ui.text("! {warning}", style: Style { color: :red }) }
+
+    if ui.is_pressed(:char('y')) {
+      app.confirm_mailing(:everybody)
+    } else if mailing.names_rows() and ui.is_pressed(:char('s')) {
+      app.confirm_mailing(:all_but_named_rows)
+    }
+
+    if ui.is_pressed(:escape) or ui.is_pressed(:char('n')) { app.finish() }
+  })
+}
+
 const help = [
   ("Arrows", "Move the cursor by 10 mm, or by 1 mm with Shift"),
   ("v h", "Add a vertical or horizontal fold line at the cursor"),
@@ -323,6 +359,7 @@ const help = [
   ("p", "Save the two flat sides as a PDF, for printing"),
   ("\{Name}", "In any text, stands for that column of addresses.csv"),
   ("< > L", "Show the previous or next recipient, or reread the list"),
+  ("P", "Check every recipient, and save them all as mailing.pdf"),
   ("q", "Quit. The design is saved as you go"),
 ]
 

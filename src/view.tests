@@ -520,3 +520,21 @@ test "however many columns there are, what's being typed can be seen" {
   screen = typing("tfirst\nsecond\nthird" + paging, Listing.of("{names}\nAnn")).1
   expect ["first", "second", "third", name].all(text => screen.contains(text))
 }
+
+test "every flag and row of a mailing can be read, even if there are more than fit" {
+  var app = app_after("t\{Name}\ra\{Town}\{Twon}\r"), session = ui.Session.new((80, 24)), seen = ""
+  app.use_list(Listing.of("Name,Town\nAnn\n" + "Łukasz\n".repeat(600)))
+  app.ask_to_mail()
+  first = render(edit session, edit app).text()
+  expect first.contains("despite 2 flags?") and first.contains("has a field that the list lacks.")
+  expect first.contains("s leave out the rows") and first.contains("PgDn scroll")
+
+  for keys in ["", page_down, page_down, page_down] {
+    session.send_keys(keys)
+    seen.add(render(edit session, edit app).text())
+    expect app.take_mailing_request() is none
+  }
+
+  expect seen.contains(" 602.")
+  for row in 3..602 { expect seen.contains(" {row},") }
+}

@@ -45,6 +45,12 @@ claim never uses io.save except [save_print, save_mailing]
 
 type Failure { message: LogLine }
 
+type WouldChangeList {}
+
+WouldChangeList is Shown {
+  fn text(self) -> LogLine { "it's the same file as addresses.csv" }
+}
+
 type State {
   app: App,
   // The design that the folder holds. After a save fails, that isn't known.
@@ -113,6 +119,19 @@ fn look_at(path: Path) -> Snapshot {
   snapshot(path)
 }
 
+// A save goes through a symbolic link, so any name in the folder may lead to the list.
+fn protect_list(folder: Path, path: Path) {
+  // A link that leaves the folder or goes round in a loop doesn't lead to anything that's saved.
+  is_list = io.is_same_file(path, list_file(folder)) catch io.Error {
+    reason: :denied | :invalid,
+    ..,
+  } {
+    false
+  }
+
+  if is_list { fail WouldChangeList {} }
+}
+
 // Saves the contents as design.other-N.json, with the lowest N that's free, and returns that name.
 fn save_copy(folder: Path, contents: [u8], edit unfinished: Text?) -> Text {
   claim if succeeds {
@@ -155,6 +174,7 @@ fn save(folder: Path, edit state: State) {
   // What's in the file is only replaced if the program knows it, or has made a copy of it.
   claim before Snapshot.replace_if_unchanged(seen, path, _) {
     path == design_file(folder)
+      and protect_list(folder, path) returned _
       and if seen.bytes is some(contents) {
         (old state).can_replace(contents)
           or contents == design_text((old state).app.leaflet.design).bytes
@@ -190,6 +210,7 @@ fn save(folder: Path, edit state: State) {
   // The file may change again while the copy or the design is being written, and then it starts
   // over.
   loop {
+    protect_list(folder, design_file(folder))
     seen = look_at(design_file(folder))
     if seen.bytes is some(contents) and not state.can_replace(contents) {
       state.copies.names.push(save_copy(folder, contents, edit state.copies.unfinished))
@@ -238,13 +259,19 @@ fn autosave(folder: Path, edit state: State) {
 fn save_print(folder: Path, edit app: App) {
   claim before io.save(path, contents, _) {
     path == print_file(folder)
+      and protect_list(folder, path) returned _
       and last App.take_print_request returned some(due)
       and contents == printing.pdf(due.items, due.layout).bytes
   }
 
   leaflet = app.take_print_request() else return
   contents = printing.pdf(leaflet.items, leaflet.layout)
-  io.save(print_file(folder), contents) catch e { return app.say("The print isn't saved: {e}") }
+  {
+    protect_list(folder, print_file(folder))
+    io.save(print_file(folder), contents)
+  } catch e {
+    return app.say("The print isn't saved: {e}")
+  }
 
   edge = printing.flip_edge(leaflet.design.sheet)
   app.say("Saved print.pdf. Print it at actual size, two-sided, flipped on the {edge} edge.")
@@ -269,6 +296,7 @@ fn reread_list(folder: Path, edit app: App) {
 fn save_mailing(folder: Path, edit app: App) {
   claim before io.save(path, contents, _) {
     path == mailing_file(folder)
+      and protect_list(folder, path) returned _
       and last App.take_mailing_request returned some(due)
       and contents == due.mailing.pdf(due.mailing.chosen(due.choice)).bytes
   }
@@ -278,7 +306,12 @@ fn save_mailing(folder: Path, edit app: App) {
   if recipients.is_empty() { return app.say("That leaves nobody, so nothing is saved.") }
 
   contents = request.mailing.pdf(recipients)
-  io.save(mailing_file(folder), contents) catch e { return app.say("The mailing isn't saved: {e}") }
+  {
+    protect_list(folder, mailing_file(folder))
+    io.save(mailing_file(folder), contents)
+  } catch e {
+    return app.say("The mailing isn't saved: {e}")
+  }
 
   counts =
     "{recipients.size} saved, {request.mailing.list.recipients.size - recipients.size} left out"

@@ -90,6 +90,38 @@ def replaced():
     assert len(json.load(open(path))["folds"]) == 1
 
 
+def linked():
+    """Whichever file is a link to the list, or the other way round, the list isn't saved over."""
+    contents = "Name\nAnn Lee\n"
+    for number, (link, target, keys) in enumerate([
+        ("mailing.pdf", "addresses.csv", "P"),
+        ("addresses.csv", "mailing.pdf", "P"),
+        ("print.pdf", "addresses.csv", "p"),
+        ("design.json", "addresses.csv", "j"),
+    ]):
+        folder = f"linked-{number}"
+
+        def make_link():
+            with open(f"{folder}/{target}", "w") as file:
+                file.write(contents)
+            os.symlink(target, f"{folder}/new")
+            os.rename(f"{folder}/new", f"{folder}/{link}")
+
+        run(folder, [("t{Name}\r", "11 pt")])
+        run(folder, [(make_link, ""), (keys, "addresses.csv"), (lambda: os.remove(f"{folder}/{link}"), "")])
+        assert open(f"{folder}/{target}").read() == contents
+
+
+def odd_lists():
+    """A list that's a pipe, a folder or a link to nowhere useful is refused, and p still works."""
+    for number, make in enumerate([
+        os.mkfifo, os.mkdir, lambda path: os.symlink("addresses.csv", path), lambda path: os.symlink("..", path)
+    ]):
+        os.mkdir(f"odd-{number}")
+        make(f"odd-{number}/addresses.csv")
+        run(f"odd-{number}", [("t{Name}\rP", "There's no list. addresses.csv is refused"), ("p", "Saved print.pdf")])
+
+
 def largest():
     """The largest sheet, pleated as finely as it can be both ways, with an item on every face."""
     def pleats(axis, length):
@@ -139,5 +171,7 @@ def shredded():
 letter_fold()
 greetings_card()
 replaced()
+linked()
+odd_lists()
 largest()
 shredded()

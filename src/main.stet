@@ -306,17 +306,32 @@ fn save_mailing(folder: Path, edit app: App) {
   if recipients.is_empty() { return app.say("That leaves nobody, so nothing is saved.") }
 
   contents = request.mailing.pdf(recipients)
-  {
-    protect_list(folder, mailing_file(folder))
-    io.save(mailing_file(folder), contents)
-  } catch e {
+  is_durable = write_mailing(folder, contents) catch e {
     return app.say("The mailing isn't saved: {e}")
+  }
+
+  if not is_durable {
+    return app.say("The new mailing.pdf is in place, but the disk then failed. Save it again.")
   }
 
   counts =
     "{recipients.size} saved, {request.mailing.list.recipients.size - recipients.size} left out"
   edge = printing.flip_edge(request.mailing.leaflet.design.sheet)
   app.say("Saved mailing.pdf: {counts}. Flip it on the {edge} edge.")
+}
+
+// If this fails, the earlier mailing is still there. It returns false if just the last step failed,
+// which comes after the file has been replaced.
+fn write_mailing(folder: Path, contents: [u8]) -> Bool {
+  path = mailing_file(folder)
+  protect_list(folder, path)
+  earlier = io.stat(path)
+  io.save(path, contents) catch e {
+    if io.stat(path) == earlier { fail e }
+    return false
+  }
+
+  true
 }
 
 // Two copies of the program would each save over the other's work.

@@ -798,3 +798,61 @@ test "P saves nothing with no list, or if no item uses a column" with scenarios 
     expect saved_mailing() is none
   })
 }
+
+// Saves a mailing for the households, and then leaves another list for the next one. Returns how
+// many changes to the disk it takes to replace a mailing.
+fn save_first_mailing(editor: HostProcess) -> Int {
+  press(editor, "t\{Name}\rP", "3 saved")
+  _ = tasks.sleep(1s)
+  before = disk_changes()
+  editor.type_text("P")
+  _ = tasks.sleep(1s)
+  steps = disk_changes() - before
+  write_file(list_path, "Name\nCy Day")
+  steps
+}
+
+test "whichever step fails, a mailing that isn't saved leaves the earlier one" with scenarios {
+  scenarios.run(main, autostart: false, () => {
+    editor = open_with_list()
+    step = each(0..save_first_mailing(editor))
+    earlier = saved_mailing()
+    main_host().edit_disk(disk => disk.failing_changes = [step])
+    press(editor, "P", "Recipient 1 of 1")
+    _ = tasks.sleep(1s)
+    if screen(editor).contains("The mailing isn't saved") {
+      expect saved_mailing() == earlier
+    } else {
+      expect mailing_pages().size == 2 and saved_mailing()?.ends_with("%%EOF\n") == true
+      if screen(editor).contains("1 saved") {
+        scenarios.power_loss()
+      } else {
+        expect screen(editor).contains("The new mailing.pdf is in place, but the disk then failed.")
+      }
+
+      expect mailing_pages()[0].contains("(Cy Day)")
+    }
+  })
+}
+
+test "whenever the power fails, there's a whole mailing and the list is as it was" with scenarios {
+  scenarios.run(main, autostart: false, () => {
+    editor = open_with_list()
+    _ = save_first_mailing(editor)
+    earlier = saved_mailing()
+    operation = each(1..=last_operation)
+    (_, was_cut) = sim.pause_at_file_operation(
+      operation,
+      1m,
+      () => {
+        editor.type_text("P")
+        _ = tasks.sleep(1s)
+      },
+      _ => scenarios.power_loss(),
+    )
+
+    if operation == last_operation { expect was_cut is none }
+    expect saved_mailing() == earlier or mailing_pages().size == 2
+    expect saved_mailing()?.ends_with("%%EOF\n") == true and read_file(list_path) == "Name\nCy Day"
+  })
+}

@@ -1,5 +1,6 @@
 #!/usr/bin/env python3
 """Types into the built program on a terminal, and checks the print that it saves."""
+import csv
 import fcntl
 import json
 import os
@@ -122,6 +123,33 @@ def odd_lists():
         run(f"odd-{number}", [("t{Name}\rP", "There's no list. addresses.csv is refused"), ("p", "Saved print.pdf")])
 
 
+def longest_list():
+    """README.md's first mailer, with its inside full of text, for 5,000 recipients."""
+    os.mkdir("mailing")
+    with open("mailing/addresses.csv", "w", encoding="utf-8-sig", newline="") as file:
+        rows = [["Ms", f"Zoë Lee {number}", "", f"{number} High Street", "Leeds"] for number in range(5000)]
+        csv.writer(file).writerows([["Title", "Name", "Flat", "Street", "Town"]] + rows)
+
+    words = "We’re open on Saturdays – and there’s a café next door. " * 16
+    letter = "t\x1b[200~Dear {Name},\n" + words + "\x1b[201~\r"
+    folds = RIGHT * 5 + "v" + LEFT * 10 + "vl\t\x1b[1;2C\r"
+    outside = "fftSmile Dental\rzj a{Title} {Name}\n{Flat}\n{Street}\n{Town}\r"
+    inside = " oo" + LEFT * 30 + (UP * 30 + letter + RIGHT * 10) * 3
+    run("mailing", [(folds + outside + inside + DOWN * 30 + "c10% off\r<", "Recipient 5000 of 5000, row 5001")])
+
+    started = time.monotonic()
+    run("mailing", [("P", "5000 saved, 0 left out")])
+    assert time.monotonic() - started < 10
+
+    pdf = open("mailing/mailing.pdf").read()
+    offsets = re.findall(r"(\d{10}) 00000 n", pdf)
+    assert all(pdf.startswith(f"{number} 0 obj", int(at)) for number, at in enumerate(offsets, 1))
+    pages = re.findall(r"\nstream\n(.*?)\nendstream", pdf, re.S)
+    assert len(pages) == 10_000 and "/Count 10000 " in pdf
+    for position, page in enumerate(pages):
+        assert re.findall(r"Lee (\d+)", page) == [str(position // 2)] * (1 if position % 2 else 3)
+
+
 def largest():
     """The largest sheet, pleated as finely as it can be both ways, with an item on every face."""
     def pleats(axis, length):
@@ -173,5 +201,6 @@ greetings_card()
 replaced()
 linked()
 odd_lists()
+longest_list()
 largest()
 shredded()

@@ -195,7 +195,7 @@ fn own_problems(item: Item, layout: Layout) -> List<Problem> {
   }
 
   if not typeset(item).is_complete { problems.push(:too_long) }
-  if item.text.char_list().any(char => char != '\n' and font.code_for(char) is none) {
+  if item.text.chars.any(char => char != '\n' and font.code_for(char) is none) {
     problems.push(:unprintable)
   }
 

@@ -2,14 +2,14 @@
 import unicode
 
 // The characters that have the codes 128 to 159 in PDF's WinAnsiEncoding. A space marks a gap.
-const extra_characters = "€ ‚ƒ„…†‡ˆ‰Š‹Œ Ž  ‘’“”•–—˜™š›œ žŸ"
+const extra_characters = "€ ‚ƒ„…†‡ˆ‰Š‹Œ Ž  ‘’“”•–—˜™š›œ žŸ".char_list()
 
 // Returns the character's code in the font, or none if the font doesn't have it.
 pub fn code_for(char: Char) -> u8? {
   // A soft hyphen is meant to be invisible, but its code prints a hyphen.
   if char == '\u{ad}' { return none }
   if char is ' '..='~' | '\u{a0}'..='ÿ' { return u8(Int(char)) }
-  position = try extra_characters.char_list().find(char)
+  position = try extra_characters.find(char)
   u8(128 + position)
 }
 

@@ -7,7 +7,7 @@ import ./items { Item, Lettering }
 pub data Line { text: Text, box: Rect }
 
 // The font has just these two kinds of space. Any other prints as a question mark.
-pub fn Line.has_ink(self) -> Bool { @text.char_list().any(char => char is not ' ' | '\u{a0}') }
+pub fn Line.has_ink(self) -> Bool { @text.chars.any(char => char is not ' ' | '\u{a0}') }
 
 pub data Typeset {
   // Only the lines that fit, since one that ran out of its item might land on a coupon unnoticed.
@@ -47,7 +47,9 @@ pub fn typeset(item: Item) -> Typeset {
 }
 
 fn em_width(text: Str, lettering: Lettering) -> Int {
-  text.char_list().sum(char => font.width_of(char, lettering.is_bold))
+  var width = 0
+  for char in text.chars { width += font.width_of(char, lettering.is_bold) }
+  width
 }
 
 // Breaks at spaces, and inside a word only if it's too long for a line of its own.

@@ -41,7 +41,7 @@ pub fn Leaflet.new(take design: Design, take recipient: Recipient? = none) -> Le
 
 // Returns the flags that it would have for another recipient, without folding it again.
 pub fn Leaflet.flags_of(self, recipient: Recipient) -> List<Flag> {
-  claim result == Leaflet(@design, recipient).flags
+  claim if Leaflet(@design, recipient) returns own { result == own.flags }
 
   field_flags(@design.items, recipient) + flags_for(filled_items(@design.items, recipient), @layout)
 }

@@ -19,6 +19,15 @@ pub type Mailing {
     }
   }
 
+  // A row is only given for a flag that it has.
+  claim every flag, rows in @flagged {
+    every row in rows {
+      any recipient in @list.recipients {
+        recipient.row == row and @leaflet.flags_of(recipient).has(flag)
+      }
+    }
+  }
+
 pub fn Mailing.new(take leaflet: Frozen<Leaflet>, take list: Frozen<AddressList>) -> Mailing {
   claim result.leaflet == leaflet and result.list == list
 
@@ -54,6 +63,13 @@ pub fn Mailing.chosen(self, choice: Choice) -> List<Recipient> {
 
   var named = Set<Int>()
   for _, rows in @flagged {
+    invariant every row in named { @is_named(row) }
+    invariant every flag, done in @flagged {
+      if not _rest.has(flag) and not @is_everyone(done) {
+        every row in done { named.has(row) }
+      }
+    }
+
     if not @is_everyone(rows) { named.extend(rows) }
   }
 
@@ -65,6 +81,15 @@ spec fn Mailing.is_named(self, row: Int) -> Bool {
 }
 
 pub fn Mailing.pdf(self, recipients: [Recipient]) -> Text {
+  // Each sheet is filled in from one row, as `p` would print it for that recipient.
+  claim before printing.pdf_of_sheets(sheets, layout) {
+    layout == @leaflet.layout
+      and sheets.size == recipients.size
+      and every position, recipient in recipients {
+        sheets[position] == filled_items(@leaflet.design.items, recipient)
+      }
+  }
+
   sheets = recipients.map(recipient => filled_items(@leaflet.design.items, recipient))
   printing.pdf_of_sheets(sheets, @leaflet.layout)
 }

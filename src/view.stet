@@ -312,8 +312,8 @@ fn mailing_dialog(edit app: App, mailing: Frozen<Mailing>) {
 
   // A mailing is only confirmed in a dialog that lists all of its flags.
   claim before App.confirm_mailing(confirming, _) {
-    confirming.mode is :confirming_mailing(confirmed)
-      and every warning in report.mailing_warnings(confirmed.value) {
+    confirming.mode == :confirming_mailing(mailing)
+      and every warning in report.mailing_warnings(mailing.value) {
         any ui.text(line) returned _ { line == "! {warning}" }
       }
   }

@@ -15,7 +15,8 @@ pub fn App.use_list(edit self, take listing: Listing) {
   claim @listing == listing and @showing == 0
   claim @leaflet.design == old @leaflet.design
 
-  @leaflet = Frozen.of(Leaflet(copy @leaflet.design, listing.recipient(0)))
+  first = listing.recipient(0)
+  if first != @leaflet.recipient { @leaflet = Frozen.of(Leaflet(copy @leaflet.design, first)) }
   (@listing, @showing) = (listing, 0)
 }
 

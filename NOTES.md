@@ -90,6 +90,7 @@
   filled in. Undo and redo keep the recipient who's showing.
 - In a mailing, a split and a fold's problems are flags for everyone. `s` leaves nobody out for a flag
   that everyone has. The same address in two rows gets two sheets.
-- A save fails if its file is a link to the list, or the list is a link to it.
+- A save fails if its file is a link to the list, or the list is a link to it. A list that's a link
+  out of the leaflet's folder can't be read.
 - If the disk fails just after mailing.pdf has been replaced, the new mailing is there, whole. The
   status line says so, and asks for it to be saved again, since a power cut might undo it.

@@ -1,10 +1,10 @@
 # Notes
 
 ## Open questions about the spec
-- Is a row a recipient if all that it has is in unnamed columns? Those are "ignored", so for now it
-  isn't. Nothing of it could print.
-- Should `y` wait until a long dialog of flags has been scrolled to its end? For now it doesn't, as
-  with `p`. The mailing's dialog counts the flags in its title, and puts long lists of rows last.
+- What should a mailing do if some recipients have something on both sides, and others have a blank
+  side? For now it keeps every page, and prints two-sided. A file is printed one way throughout, so
+  leaving out just the blank pages would put one person's page behind another's, against rule 10.
+  A second file for the one-sided sheets would spare them, but the ticket doesn't ask for one.
 
 ## Rules that must always hold
 1. Every panel has exactly one reverse side, which prints right behind it.
@@ -21,6 +21,8 @@
     either side of it.
 11. No sheet in a mailing has a flag that I wasn't shown first.
 12. The program never changes my list.
+13. Leaving out blank pages never loses or moves any text or coupon.
+14. A leaflet with something on both sides prints just as it would if no page were ever left out.
 
 ## Other rules
 - A fold line runs right across the sheet, vertically or horizontally. A new one is folded last, and
@@ -65,6 +67,14 @@
   so near an edge it may have only the flag for that character. Soft hyphens are dropped from text
   that's typed or pasted.
 - Flags don't stop a print, but they're shown first. They move nothing, and change nothing in it.
+  `y` doesn't wait for a long dialog to be scrolled. The mailing's dialog counts the flags in its
+  title, and puts long lists of rows last.
+- A side is blank if it prints no text and no coupon border. Lines that don't fit aren't printed, so
+  they don't count. Nor do ordinary and no-break spaces, but any other space that prints as a
+  question mark does.
+- A mailing is one-sided if nobody who's saved in it has something on both sides. Each recipient then
+  gets the page that `p` would give them, so one may get a front and the next a back.
+- A one-sided PDF also asks the print dialog for one-sided printing.
 - The paper is A5, A4, A3, Letter, Legal or Tabloid, either way up. Changing it stretches the folds
   and the items, but not the size of the text.
 - If the program is stopped while text is being typed, that text is kept, unless it's empty. If an
@@ -81,8 +91,9 @@
 - A list's quoting is broken if a quote isn't closed, is in an unquoted cell or has text after it.
   A carriage return by itself outside quotes is refused too. A row's extra cells count even if
   they're blank. Row 1 is the file's first line, even if that's empty.
-- Trimming and "blank" cover every kind of space, such as a no-break one. A line break in a column's
-  name counts as a space.
+- A row with text only in unnamed columns isn't a recipient.
+- In a list and its fields, trimming and "blank" cover every kind of space, such as a no-break one. A
+  line break in a column's name counts as a space.
 - A field's name has to match but for case, so `{ Name }` and `{}` are fields that the list lacks.
   So are braces around a field: `{{Name}}` prints the name in braces, and is flagged. A brace with no
   partner on its line is ordinary text.

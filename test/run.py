@@ -2,6 +2,7 @@
 """Types into the built program on a terminal, and checks the print that it saves."""
 import csv
 import fcntl
+import hashlib
 import json
 import os
 import pty
@@ -75,6 +76,27 @@ def greetings_card():
     assert quarters == {
         "right": (2, 0, 0, -1), "left": (2, 1, 0, -1), "back": (2, 0, 1, 1), "cover": (2, 1, 1, 1)
     }, quarters
+
+
+def first_mailer():
+    """README.md's mailer has something on both sides, so its print and its mailing never vary."""
+    def keys(address):
+        folds = RIGHT * 5 + "v" + LEFT * 10 + "vl\t\x1b[1;2C\r"
+        inside = " oo" + RIGHT * 10 + "c10% off\r tCall 555 0100\rem" + UP * 4 + "\r"
+        return folds + "fftSmile Dental\rzj a" + address + "\r" + inside
+
+    def digest(path):
+        return hashlib.sha256(open(path, "rb").read()).hexdigest()
+
+    run("first", [(keys("Jo Smith\nHigh St") + "p", "two-sided, flipped on the short edge.")])
+    assert digest("first/print.pdf") == "a8c2721afbb8a599e03a6d17e1f3b7eac025ac054373f89b1a7e31bf02ca38ef"
+
+    os.mkdir("whole")
+    with open("whole/addresses.csv", "w") as file:
+        file.write("Title,Name,Flat,Street,Town\nMs,Ann Lee,,12 High Street,Leeds\n")
+        file.write(',Bob Roe,"Flat 2, rear",3 Mill Lane,York\n')
+    run("whole", [(keys("{Title} {Name}\n{Flat}\n{Street}\n{Town}") + "P", "Flip it on the short edge.")])
+    assert digest("whole/mailing.pdf") == "1a91ad80832e909e40b4bab899ae62d9c2ea4e6001917a7eb1453db1fc31b424"
 
 
 def replaced():
@@ -198,6 +220,7 @@ def shredded():
 
 letter_fold()
 greetings_card()
+first_mailer()
 replaced()
 linked()
 odd_lists()

@@ -3,7 +3,7 @@ import ./addresses { AddressList, Recipient, are_in_order }
 import ./fields { filled, filled_items }
 import ./flags { Flag }
 import ./leaflet { Leaflet }
-import ./printing
+import ./printing { Pdf }
 
 // It keeps the leaflet and the list as they were, so what's saved is what was checked.
 pub type Mailing {
@@ -80,7 +80,7 @@ spec fn Mailing.is_named(self, row: Int) -> Bool {
   any _, rows in @flagged { rows.size != @list.recipients.size and rows.has(row) }
 }
 
-pub fn Mailing.pdf(self, recipients: [Recipient]) -> Text {
+pub fn Mailing.pdf(self, recipients: [Recipient]) -> Pdf {
   // Each sheet is filled in from one row, as `p` would print it for that recipient.
   claim before printing.pdf_of_sheets(sheets, layout) {
     layout == @leaflet.layout

@@ -261,20 +261,21 @@ fn save_print(folder: Path, edit app: App) {
     path == print_file(folder)
       and protect_list(folder, path) returned _
       and last App.take_print_request returned some(due)
-      and contents == printing.pdf(due.items, due.layout).bytes
+      and contents == printing.pdf(due.items, due.layout).contents.bytes
   }
 
   leaflet = app.take_print_request() else return
-  contents = printing.pdf(leaflet.items, leaflet.layout)
+  pdf = printing.pdf(leaflet.items, leaflet.layout)
   {
     protect_list(folder, print_file(folder))
-    io.save(print_file(folder), contents)
+    io.save(print_file(folder), pdf.contents)
   } catch e {
     return app.say("The print isn't saved: {e}")
   }
 
   edge = printing.flip_edge(leaflet.design.sheet)
-  app.say("Saved print.pdf. Print it at actual size, two-sided, flipped on the {edge} edge.")
+  how = if pdf.is_two_sided { "two-sided, flipped on the {edge} edge" } else { "one-sided" }
+  app.say("Saved print.pdf. Print it at actual size, {how}.")
 }
 
 fn read_list(folder: Path) -> Listing {
@@ -298,15 +299,15 @@ fn save_mailing(folder: Path, edit app: App) {
     path == mailing_file(folder)
       and protect_list(folder, path) returned _
       and last App.take_mailing_request returned some(due)
-      and contents == due.mailing.pdf(due.mailing.chosen(due.choice)).bytes
+      and contents == due.mailing.pdf(due.mailing.chosen(due.choice)).contents.bytes
   }
 
   request = app.take_mailing_request() else return
   recipients = request.mailing.chosen(request.choice)
   if recipients.is_empty() { return app.say("That leaves nobody, so nothing is saved.") }
 
-  contents = request.mailing.pdf(recipients)
-  is_durable = write_mailing(folder, contents) catch e {
+  pdf = request.mailing.pdf(recipients)
+  is_durable = write_mailing(folder, pdf.contents) catch e {
     return app.say("The mailing isn't saved: {e}")
   }
 
@@ -317,7 +318,8 @@ fn save_mailing(folder: Path, edit app: App) {
   counts =
     "{recipients.size} saved, {request.mailing.list.recipients.size - recipients.size} left out"
   edge = printing.flip_edge(request.mailing.leaflet.design.sheet)
-  app.say("Saved mailing.pdf: {counts}. Flip it on the {edge} edge.")
+  how = if pdf.is_two_sided { "Flip it on the {edge} edge" } else { "Print it one-sided" }
+  app.say("Saved mailing.pdf: {counts}. {how}.")
 }
 
 // If this fails, the earlier mailing is still there. It returns false if just the last step failed,

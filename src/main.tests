@@ -204,7 +204,7 @@ test "it says so if there's no terminal" with scenarios {
 test "p saves the print, but asks first if anything is flagged" with scenarios {
   scenarios.run(main, autostart: false, () => {
     editor = open_editor()
-    press(editor, "tHello\rp", "flipped on the short edge")
+    press(editor, "tHello\rp", "Print it at actual size, one-sided.")
     first = read_file("mailer/print.pdf") else panic("there's no print")
     expect first.starts_with("%PDF") and first.contains("(Hello)")
 
@@ -746,7 +746,7 @@ test "s leaves out a blank address, and saves nothing if nobody is left" with sc
     press(editor, "a\{Name}\rP", `Address "{Name}" comes out blank. For row 3.`)
     press(editor, "s", "1 saved, 1 left out")
     earlier = mailing_pages()
-    expect earlier.size == 2
+    expect earlier.size == 1
 
     write_file(list_path, "Name,Phone\nŁukasz\n,555 0102\n")
     press(editor, "Ps", "That leaves nobody")
@@ -758,10 +758,10 @@ test "a field on a cover that folds down prints upside down for everybody" with 
   scenarios.run(main, autostart: false, () => {
     editor = open_with_list()
     press(editor, "hftFor \{Name}\rP", "3 saved")
+    expect mailing_pages().size == 3
     for position, name in ["Ann Lee", `Bob "Sam" Roe`, `{Town}`] {
       press(editor, "", "For {name}")
-      expect not mailing_pages()[2 * position].contains("Tj")
-      back = mailing_pages()[2 * position + 1]
+      back = mailing_pages()[position]
       expect back.contains("Tf -1 0 0 -1 ") and back.contains("(For {name})")
       editor.type_text(">")
     }
@@ -823,7 +823,7 @@ test "whichever step fails, a mailing that isn't saved leaves the earlier one" w
     if screen(editor).contains("The mailing isn't saved") {
       expect saved_mailing() == earlier
     } else {
-      expect mailing_pages().size == 2 and saved_mailing()?.ends_with("%%EOF\n") == true
+      expect mailing_pages().size == 1 and saved_mailing()?.ends_with("%%EOF\n") == true
       if screen(editor).contains("1 saved") {
         scenarios.power_loss()
       } else {
@@ -852,7 +852,7 @@ test "whenever the power fails, there's a whole mailing and the list is as it wa
     )
 
     if operation == last_operation { expect was_cut is none }
-    expect saved_mailing() == earlier or mailing_pages().size == 2
+    expect saved_mailing() == earlier or mailing_pages().size == 1
     expect saved_mailing()?.ends_with("%%EOF\n") == true and read_file(list_path) == "Name\nCy Day"
   })
 }

@@ -1,5 +1,5 @@
 // Writes the two flat sides as a PDF file, the front and then the back, at their real size. A
-// mailing has those two pages for each of its sheets.
+// mailing has those pages for each of its sheets. Blank sides are left out where they can be.
 import ./font
 import ./geometry { Axis, Rect, Span, mm }
 import ./items { Item }
@@ -15,16 +15,31 @@ pub fn flip_edge(sheet: Sheet) -> Str {
   if sheet.orientation is :landscape { "short" } else { "long" }
 }
 
-pub fn pdf(items: [Item], layout: Layout) -> Text { pdf_of_sheets([copy items], layout) }
+// A file has two pages for every sheet, or else one for every sheet.
+pub data Pdf { contents: Text, is_two_sided: Bool }
+
+pub fn pdf(items: [Item], layout: Layout) -> Pdf { pdf_of_sheets([copy items], layout) }
 
 // Each sheet has its own items, and they're all folded alike.
-pub fn pdf_of_sheets(sheets: [List<Item>], layout: Layout) -> Text {
+pub fn pdf_of_sheets(sheets: [List<Item>], layout: Layout) -> Pdf {
+  // A printer pairs the pages off in order. So if one sheet needs both of its pages, the rest keep
+  // theirs too, or a page would print on the back of somebody else's.
+  is_two_sided = sheets.any(items => not is_blank(:front, items) and not is_blank(:back, items))
+  pages = streams(sheets, layout, is_two_sided)
+
   sheet = layout.panels.sheet
-  duplex = if flip_edge(sheet) == "short" { "DuplexFlipShortEdge" } else { "DuplexFlipLongEdge" }
+  duplex = if not is_two_sided {
+    "Simplex"
+  } else if flip_edge(sheet) == "short" {
+    "DuplexFlipShortEdge"
+  } else {
+    "DuplexFlipLongEdge"
+  }
+
   size = "[0 0 {points(sheet.length(:x))} {points(sheet.length(:y))}]"
 
   // After the first two objects come the pages, then their contents, and then the fonts.
-  count = 2 * sheets.size
+  count = pages.size
   (first_page, first_stream, first_font) = (3, 3 + count, 3 + 2 * count)
   kids = List.filled_by(count, number => "{first_page + number} 0 R").join(" ")
   fonts = "<< /Font << /Regular {first_font} 0 R /Bold {first_font + 1} 0 R >> >>"
@@ -39,21 +54,41 @@ pub fn pdf_of_sheets(sheets: [List<Item>], layout: Layout) -> Text {
     )
   }
 
-  objects.append(streams(sheets, layout))
+  objects.append(pages)
   objects.append([
     "<< /Type /Font /Subtype /Type1 /BaseFont /Helvetica /Encoding /WinAnsiEncoding >>",
     "<< /Type /Font /Subtype /Type1 /BaseFont /Helvetica-Bold /Encoding /WinAnsiEncoding >>",
   ])
-  file(objects)
+  Pdf { contents: file(objects), is_two_sided }
+}
+
+// The marks for creases and cuts don't count.
+fn is_blank(side: Side, items: [Item]) -> Bool {
+  not items.any(item => {
+    item.side == side and (item.kind is :coupon or typeset(item).lines.any(line => line.has_ink()))
+  })
+}
+
+// The side that's kept of a sheet that has a blank one. If both are blank, it's the front.
+fn only_side(items: [Item]) -> Side {
+  if is_blank(:back, items) { :front } else { :back }
 }
 
 // Returns the contents of every page.
-fn streams(sheets: [List<Item>], layout: Layout) -> List<Text> {
-  // Both sides of a sheet are drawn from that sheet's items alone.
-  claim result.size == 2 * sheets.size
+fn streams(sheets: [List<Item>], layout: Layout, is_two_sided: Bool) -> List<Text> {
+  // A sheet's pages are drawn from that sheet's items alone.
+  claim result.size == if is_two_sided { 2 * sheets.size } else { sheets.size }
   claim every position, items in sheets {
-    result[2 * position] == stream(page(:front, items, layout))
-      and result[2 * position + 1] == stream(page(:back, items, layout))
+    if is_two_sided {
+      result[2 * position] == stream(page(:front, items, layout))
+        and result[2 * position + 1] == stream(page(:back, items, layout))
+    } else {
+      result[position] == stream(page(only_side(items), items, layout))
+    }
+  }
+
+  if not is_two_sided {
+    return sheets.map(items => stream(page(only_side(items), items, layout)))
   }
 
   var pages = List<Text>()

@@ -14,6 +14,13 @@ const hello = Item {
   view: View {},
 }
 
+const hello_behind = Item { ..hello, side: :back, view: View { is_turned: true } }
+
+// Starts with both pages for these items, even if one is blank, since another sheet needs both.
+fn with_both_pages(items: [Item], layout: Layout) -> Text {
+  pdf_of_sheets([copy items, [hello, hello_behind]], layout).contents
+}
+
 test "text prints on its own side only" {
   layout = Layout(Sheet {}, [])
   expect page(:front, [hello], layout)
@@ -22,8 +29,7 @@ test "text prints on its own side only" {
 }
 
 test "the back is mirrored in place, but its text isn't" {
-  item = Item { ..hello, side: :back, view: View { is_turned: true } }
-  expect page(:back, [item], Layout(Sheet {}, [])).contains("1 0 0 1 628.72 509.95 Tm")
+  expect page(:back, [hello_behind], Layout(Sheet {}, [])).contains("1 0 0 1 628.72 509.95 Tm")
 }
 
 test "text on a flap that folds down is turned half round" {
@@ -46,17 +52,36 @@ test "no text can break out of its string" {
 }
 
 test "the sheet flips on its upright edge" {
-  expect pdf([], Layout(Sheet {}, [])).contains("FlipShortEdge")
-  expect pdf([], Layout(Sheet { orientation: :portrait }, [])).contains("FlipLongEdge")
+  items = [hello, hello_behind]
+  expect pdf(items, Layout(Sheet {}, [])).contents.contains("FlipShortEdge")
+  expect pdf(items, Layout(Sheet { orientation: :portrait }, [])).contents.contains("FlipLongEdge")
+}
+
+test "a side is blank unless some text or a coupon's border prints on it" {
+  (item, is_kept) = each(
+    (hello_behind, true),
+    (Item { ..hello_behind, text: "\n." }, true),
+    (Item { ..hello_behind, text: "", kind: :coupon }, true),
+    (Item { ..hello_behind, text: "", kind: :address }, false),
+    (Item { ..hello_behind, text: " \u{a0}\n\u{a0}" }, false),
+    // The font lacks an em space, so it prints as a question mark.
+    (Item { ..hello_behind, text: "\u{2003}" }, true),
+    // Only the empty lines fit.
+    (Item { ..hello_behind, text: "\n".repeat(9) + "Hello" }, false),
+  )
+  written = pdf([hello, item], Layout(Sheet {}, letter_fold()))
+  expect written.is_two_sided == is_kept
+  expect written.contents.contains(if is_kept { "/Count 2 " } else { "/Count 1 " })
 }
 
 test "the file's table points at its objects" (text: Text) {
-  written = pdf([Item { ..hello, text }], Layout(Sheet {}, letter_fold()))
+  (other, count) = each((hello, 7), (hello_behind, 9))
+  written = pdf([Item { ..hello, text }, hello, other], Layout(Sheet {}, letter_fold())).contents
   lines = written.lines()
   table_start = lines[lines.size - 2].to_int() else panic("there's no startxref")
   entries = written[table_start..].lines()
-  expect entries[0] == "xref" and entries[1] == "0 9" and written.is_ascii()
-  for number in 1..9 {
+  expect entries[0] == "xref" and entries[1] == "0 {count}" and written.is_ascii()
+  for number in 1..count {
     offset = entries[number + 2][..10].to_int() else panic("there's no offset")
     expect written[offset..].starts_with("{number} 0 obj\n")
   }
@@ -72,9 +97,13 @@ fn entry(written: Str, number: Str, after: Str, until: Str) -> Text {
   rest.cut_text(until).0
 }
 
+// The file has to be two-sided.
 fn read_page(written: Str, side: Side, sheet: Int = 0) -> Page {
-  kids = entry(written, "2", "/Kids [", "]").words().list()
-  number = kids[6 * sheet + if side is :front { 0 } else { 3 }]
+  read_page_at(written, 2 * sheet + if side is :front { 0 } else { 1 }, side)
+}
+
+fn read_page_at(written: Str, position: Int, side: Side) -> Page {
+  number = entry(written, "2", "/Kids [", "]").words().list()[3 * position]
   size = entry(written, number, "/MediaBox [0 0 ", "]").words().list()
   contents = entry(written, entry(written, number, "/Contents ", " "), "stream\n", "endstream")
   commands = contents.lines().map(line => line.words().map(word => copy word))
@@ -119,7 +148,7 @@ test "folded by a model of slivers, the print reads upright where each item was 
   var rng = random.new(seed)
   model = drawn_model(edit rng)
   items = ["a\nbb", "c\nd\ne", "fff"].filter_map(text => drawn_item(edit rng, model, text, 0))
-  written = pdf(items, Layout(model.sheet, model.folds))
+  written = with_both_pages(items, Layout(model.sheet, model.folds))
   for side in Side.all {
     read_back = read_page(written, side)
     expect (read_back.width, read_back.height) == (model.sheet.length(:x), model.sheet.length(:y))
@@ -152,7 +181,7 @@ test "both pages mark the model's creases and cuts, and a coupon's border is on 
   var rng = random.new(seed)
   model = drawn_model(edit rng)
   items = ["", "", ""].filter_map(text => drawn_item(edit rng, model, text, 0))
-  written = pdf(items, Layout(model.sheet, model.folds))
+  written = with_both_pages(items, Layout(model.sheet, model.folds))
   for side in Side.all {
     read_back = read_page(written, side)
     var lines = List<Rect>(), borders = List<Rect>()
@@ -216,7 +245,7 @@ test "text is flagged just when the PDF has some of it within 4 mm of an edge" (
     item.area = Pose { x: Track { offset: shift.x }, y: Track { offset: shift.y } }.apply(item.area)
       .fitted(room)
 
-    read_back = read_page(pdf([item], layout), item.side)
+    read_back = read_page(with_both_pages([item], layout), item.side)
     is_in_margin = read_back.commands
       .filter(command => command.has("Tj") and not command.has("()"))
       .any(command => {
@@ -229,23 +258,42 @@ test "text is flagged just when the PDF has some of it within 4 mm of an edge" (
   }
 }
 
-test "each sheet of many has the same two pages as it would have alone" (seed: u64) {
+// Whether it has a border, or a line with anything but spaces. `\240` is a no-break space.
+fn Page.has_something(self) -> Bool {
+  @commands.any(command => {
+    command.has("re")
+      or (command.has("Tj") and command[11..].join("").replace(`\240`, "") != "()TjET")
+  })
+}
+
+test "each sheet of many has its own pages, and only loses a blank one if they all can" (
+  seed: u64,
+) {
   var rng = random.new(seed)
   model = drawn_model(edit rng)
   layout = Layout(model.sheet, model.folds)
   sheets = List.filled_by(1 + rng.below(6), number => {
-    ["a{number}", "b{number}"].filter_map(text => drawn_item(edit rng, model, text, 0))
+    texts = ["a{number}", "b{number}", "", " \u{a0}", "\u{2003}", "\n".repeat(200) + "c"]
+    List
+      .filled_by(rng.below(4), _ => pick(edit rng, texts))
+      .filter_map(text => drawn_item(edit rng, model, text, 0))
   })
 
-  written = pdf_of_sheets(sheets, layout)
-  expect entry(written, "2", "/Count ", " ") == "{2 * sheets.size}"
-  expect entry(written, "2", "/Kids [", "]").count("R") == 2 * sheets.size
-  for position, items in sheets {
-    for side in Side.all {
-      expect read_page(written, side, position) == read_page(pdf(items, layout), side)
-    }
-  }
+  // What's blank is judged from the pages themselves.
+  whole = sheets.map(items => Side.all.map(side => read_page(with_both_pages(items, layout), side)))
+  needs_two = whole.any(pages => pages.all(each => each.has_something()))
+  expected = whole.flat_map(pages => {
+    if needs_two { return copy pages }
+    [pages.first_where(each => each.has_something()) else pages[0]]
+  })
 
-  expect entry(written, entry(written, "4", "/Regular ", " "), "/BaseFont ", " ") == "/Helvetica"
-  expect entry(written, entry(written, "4", "/Bold ", " "), "/BaseFont ", " ") == "/Helvetica-Bold"
+  Pdf { contents: written, is_two_sided } = pdf_of_sheets(sheets, layout)
+  expect is_two_sided == needs_two and written.contains("/Duplex /Simplex ") == not needs_two
+  expect entry(written, "2", "/Count ", " ") == "{expected.size}"
+  expect entry(written, "2", "/Kids [", "]").count("R") == expected.size
+  for position, kept in expected { expect read_page_at(written, position, kept.side) == kept }
+
+  last = "{2 + expected.size}"
+  expect entry(written, entry(written, last, "/Regular ", " "), "/BaseFont ", " ") == "/Helvetica"
+  expect entry(written, entry(written, last, "/Bold ", " "), "/BaseFont ", " ") == "/Helvetica-Bold"
 }

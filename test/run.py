@@ -66,7 +66,9 @@ def letter_fold():
 
 
 def greetings_card():
-    """A card that's folded in quarters has its four pages on one side, the inner two upside down."""
+    """A card that's folded in quarters has its four pages on one side, the inner two upside down.
+
+    That side is all that's printed."""
     run("card", [("hf" + "vf" + "tcover\r tback\r ", "Closed, front")])
     run("card", [("ff" + "o" + LEFT * 30 + "tleft\r" + RIGHT * 30 + "tright\rp", "Saved print.pdf")])
     quarters = {
@@ -74,7 +76,7 @@ def greetings_card():
         for text, (page, x, y, up) in printed("card").items()
     }
     assert quarters == {
-        "right": (2, 0, 0, -1), "left": (2, 1, 0, -1), "back": (2, 0, 1, 1), "cover": (2, 1, 1, 1)
+        "right": (1, 0, 0, -1), "left": (1, 1, 0, -1), "back": (1, 0, 1, 1), "cover": (1, 1, 1, 1)
     }, quarters
 
 

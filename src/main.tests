@@ -856,3 +856,133 @@ test "whenever the power fails, there's a whole mailing and the list is as it wa
     expect saved_mailing()?.ends_with("%%EOF\n") == true and read_file(list_path) == "Name\nCy Day"
   })
 }
+
+const one_sided = "Saved print.pdf. Print it at actual size, one-sided."
+
+const two_sided = "Saved print.pdf. Print it at actual size, two-sided, flipped on the short edge."
+
+// Returns the lines of text on each page.
+fn texts_of(pdf: Str) -> List<Text> {
+  pages_of(pdf).map(page => {
+    page.lines().filter_map(line => copy (try line.cut('(').1).cut(')').0).join("/")
+  })
+}
+
+fn mailing_texts() -> List<Text> { texts_of(saved_mailing() else panic("there's no mailing")) }
+
+test "a card that's folded in four prints just its back" with scenarios {
+  scenarios.run(main, autostart: false, () => {
+    editor = open_editor()
+    press(editor, "hvfftHappy birthday\rotFrom us all\rp", one_sided)
+    expect pages_of(saved_print()).map(page => page.lines().map(line => copy line)) == [
+      [
+        "0.6 G 0.3 w",
+        "420.94 572.60 m 420.94 595.28 l S",
+        "420.94 0.00 m 420.94 22.68 l S",
+        "819.21 297.64 m 841.89 297.64 l S",
+        "0.00 297.64 m 22.68 297.64 l S",
+        "0 G 0.8 w [4 3] 0 d",
+        "BT /Regular 11 Tf 1 0 0 1 437.95 270.14 Tm (Happy birthday) Tj ET",
+        "BT /Regular 11 Tf -1 0 0 -1 403.94 325.13 Tm (From us all) Tj ET",
+        "",
+      ],
+    ]
+  })
+}
+
+test "the back only has a page while there's text on it" with scenarios {
+  scenarios.run(main, autostart: false, () => {
+    editor = open_editor()
+    press(editor, "tHello\rp", one_sided)
+    first = saved_print()
+    expect texts_of(first) == ["Hello"]
+
+    press(editor, " tWorld\rp", two_sided)
+    expect texts_of(saved_print()) == ["Hello", "World"]
+    expect pages_of(saved_print())[0] == pages_of(first)[0]
+
+    press(editor, "up", one_sided)
+    expect saved_print() == first
+  })
+}
+
+test "if both sides are blank, the front is kept with its crease marks" with scenarios {
+  scenarios.run(main, autostart: false, () => {
+    // A fold that's off center is in another place on the back.
+    (keys, crease) = each(("vp", "420.94"), ("\x1b[C".repeat(5) + "vp", "561.26"))
+    press(open_editor(), keys, one_sided)
+    [front] = pages_of(saved_print()) else panic("there's one page")
+    expect front.count(" l S") == 2 and front.count("\n{crease} ") == 2
+  })
+}
+
+test "an empty address needs no page, but an empty coupon does" with scenarios {
+  scenarios.run(main, autostart: false, () => {
+    (key, status, texts) = each(("a", one_sided, "Hello"), ("c", two_sided, "Hello|"))
+    press(open_editor(), "tHello\r {key}\rp", status)
+    expect texts_of(saved_print()).join("|") == texts
+  })
+}
+
+const no_notes = "Name,Note\nAnn Lee,\nBob Roe,\nCy Poe,\n"
+
+const three_one_sided = "Saved mailing.pdf: 3 saved, 0 left out. Print it one-sided."
+
+const for_each_name: List<Text> = ["For Ann Lee", "For Bob Roe", "For Cy Poe"]
+
+test "a mailing with blank fronts has just each recipient's back" with scenarios {
+  scenarios.run(main, autostart: false, () => {
+    press(open_with_list(no_notes), "hftFor \{Name}\rP", three_one_sided)
+    expect mailing_texts() == for_each_name
+    expect mailing_pages().all(page => page.contains("Tf -1 0 0 -1 "))
+  })
+}
+
+test "a side is blank if its fields come out blank" with scenarios {
+  scenarios.run(main, autostart: false, () => {
+    editor = open_with_list(no_notes)
+    press(editor, "tFor \{Name}\r t\{Note}\rp", one_sided)
+    expect texts_of(saved_print()) == ["For Ann Lee"]
+    press(editor, "P", three_one_sided)
+    expect mailing_texts() == for_each_name
+  })
+}
+
+test "a one-sided mailing still counts recipients, and not pages" with scenarios {
+  scenarios.run(main, autostart: false, () => {
+    editor = open_with_list(no_notes + "Łukasz Nowak,\n")
+    press(editor, "tFor \{Name}\rP", "despite 1 flag?")
+    expect dialog_text(editor).contains("For row 5.")
+    press(editor, "s", "Saved mailing.pdf: 3 saved, 1 left out. Print it one-sided.")
+    expect mailing_texts() == for_each_name
+  })
+}
+
+test "if one recipient needs both sides, nobody's page prints behind another's" with scenarios {
+  scenarios.run(main, autostart: false, () => {
+    editor = open_with_list("Name,Note\nAnn Lee,\nBob Roe,Hi\nCy Poe,\n")
+    press(editor, "tFor \{Name}\r t\{Note}\rP", "3 saved, 0 left out. Flip it on the short edge.")
+    expect mailing_texts() == ["For Ann Lee", "", "For Bob Roe", "Hi", "For Cy Poe", ""]
+
+    press(editor, "p", one_sided)
+    expect texts_of(saved_print()) == ["For Ann Lee"]
+  })
+}
+
+test "a recipient who's left out doesn't keep the others' blank pages in" with scenarios {
+  scenarios.run(main, autostart: false, () => {
+    editor = open_with_list(no_notes + "Łukasz Nowak,Hi\n")
+    press(editor, "tFor \{Name}\r t\{Note}\rPy", "4 saved, 0 left out. Flip it on the short edge.")
+    expect mailing_pages().size == 8
+    press(editor, "Ps", "3 saved, 1 left out. Print it one-sided.")
+    expect mailing_texts() == for_each_name
+  })
+}
+
+test "recipients whose blank sides differ still get one page each" with scenarios {
+  scenarios.run(main, autostart: false, () => {
+    editor = open_with_list("Name,Front,Back\nAnn,a,\nBob,,b\nCy,,\n")
+    press(editor, "t\{Front}\r t\{Back}\rP", three_one_sided)
+    expect mailing_texts() == ["a", "b", ""]
+  })
+}

@@ -22,6 +22,21 @@ pub fn pdf(items: [Item], layout: Layout) -> Pdf { pdf_of_sheets([copy items], l
 
 // Each sheet has its own items, and they're all folded alike.
 pub fn pdf_of_sheets(sheets: [List<Item>], layout: Layout) -> Pdf {
+  claim result.is_two_sided == any items in sheets { has_both_sides(items) }
+
+  // Whatever prints has its page, on the right side of its own sheet of paper.
+  claim any streams(_, _, _) returned written {
+    per_sheet = if result.is_two_sided { 2 } else { 1 }
+    written.size == per_sheet * sheets.size and every position, items in sheets {
+      every item in items {
+        behind = if result.is_two_sided and item.side is :back { 1 } else { 0 }
+        if prints_something(item) {
+          written[per_sheet * position + behind] == stream(page(item.side, items, layout))
+        }
+      }
+    }
+  }
+
   // A printer pairs the pages off in order. So if one sheet needs both of its pages, the rest keep
   // theirs too, or a page would print on the back of somebody else's.
   is_two_sided = sheets.any(items => not is_blank(:front, items) and not is_blank(:back, items))
@@ -62,8 +77,21 @@ pub fn pdf_of_sheets(sheets: [List<Item>], layout: Layout) -> Pdf {
   Pdf { contents: file(objects), is_two_sided }
 }
 
+spec fn prints_something(item: Item) -> Bool {
+  item.kind is :coupon or any line in typeset(item).lines {
+    any char in line.text.chars { char != ' ' and char != '\u{a0}' }
+  }
+}
+
+spec fn has_both_sides(items: [Item]) -> Bool {
+  (any item in items { item.side is :front and prints_something(item) })
+    and any item in items { item.side is :back and prints_something(item) }
+}
+
 // The marks for creases and cuts don't count.
 fn is_blank(side: Side, items: [Item]) -> Bool {
+  claim result == every item in items { item.side != side or not prints_something(item) }
+
   not items.any(item => {
     item.side == side and (item.kind is :coupon or typeset(item).lines.any(line => line.has_ink()))
   })
@@ -71,6 +99,8 @@ fn is_blank(side: Side, items: [Item]) -> Bool {
 
 // The side that's kept of a sheet that has a blank one. If both are blank, it's the front.
 fn only_side(items: [Item]) -> Side {
+  claim if every item in items { not prints_something(item) } { result is :front }
+
   if is_blank(:back, items) { :front } else { :back }
 }
 

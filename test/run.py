@@ -174,6 +174,25 @@ def longest_list():
         assert re.findall(r"Lee (\d+)", page) == [str(position // 2)] * (1 if position % 2 else 3)
 
 
+def longest_one_sided():
+    """5,000 recipients get a page each, until the very last of them has a note on the back."""
+    os.mkdir("notes")
+    words = "We’re open on Saturdays – and there’s a café next door. " * 16
+    design = "t\x1b[200~Dear {Name},\n" + words + "\x1b[201~\r t{Note}\r"
+    for keys, last_note, per_sheet, how in [(design, "", 1, "one-sided."), ("", "Hi", 2, "short edge.")]:
+        with open("notes/addresses.csv", "w") as file:
+            file.write("Name,Note\n" + "\n".join(f"Lee {number}," for number in range(5000)) + last_note)
+
+        started = time.monotonic()
+        run("notes", [(keys + "P", how)])
+        assert time.monotonic() - started < 10
+
+        pages = re.findall(r"\nstream\n(.*?)\nendstream", open("notes/mailing.pdf").read(), re.S)
+        assert len(pages) == 5000 * per_sheet and ("(Hi)" in pages[-1]) == bool(last_note)
+        for position, page in enumerate(pages):
+            assert re.findall(r"Lee (\d+)", page) == ([] if position % per_sheet else [str(position // per_sheet)])
+
+
 def largest():
     """The largest sheet, pleated as finely as it can be both ways, with an item on every face."""
     def pleats(axis, length):
@@ -227,5 +246,6 @@ replaced()
 linked()
 odd_lists()
 longest_list()
+longest_one_sided()
 largest()
 shredded()

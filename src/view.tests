@@ -538,3 +538,51 @@ test "every flag and row of a mailing can be read, even if there are more than f
   expect seen.contains(" 602.")
   for row in 3..602 { expect seen.contains(" {row},") }
 }
+
+fn frame_after(keys: Str, size: (Int, Int) = (80, 24)) -> tui.Frame {
+  var app = App(Design()), session = ui.Session.new(size)
+  session.send_keys(keys)
+  render(edit session, edit app)
+}
+
+// Returns the words that the picture has in these columns, which it draws on a text's gray.
+fn words_drawn(frame: tui.Frame, columns: Span = Span { start: 0, end: 1000 }) -> Text {
+  var drawn = ""
+  for runs in frame.runs() {
+    var column = 0
+    for run in runs {
+      for char in run.text.chars {
+        is_wanted = run.style.background == :numbered(254) and columns.has(column)
+        drawn.push_char(if is_wanted { char } else { ' ' })
+        column += 1
+      }
+    }
+  }
+
+  drawn.words().list().join(" ")
+}
+
+test "a heading that crosses a new crease is split where it prints" {
+  keys = " tWelcome to Smile Dental, now open\rzzvf"
+  expect words_drawn(frame_after(keys, (160, 48))) == "Welcome to Smile Dental, no"
+  expect words_drawn(frame_after(keys + " ", (160, 48))) == "w open"
+
+  flat = frame_after(keys + " o ", (160, 48))
+  crease = flat.text().lines()[10].char_list().find('┆') else panic("there's no crease")
+  expect flat.text().contains("Flat, back")
+  expect words_drawn(flat, Span { start: 0, end: crease }) == "Welcome to Smile Dental, no"
+  expect words_drawn(flat, Span { start: crease + 1, end: 160 }) == "w open"
+}
+
+const opening_hours = " tOpening hours are Monday to Friday, 9 to 5\rvf"
+
+test "small text doesn't reach a cover that prints blank" {
+  expect words_drawn(frame_after(opening_hours + " ")) == ""
+  expect words_drawn(frame_after(opening_hours)) == "Opening hours are Monday to Friday, 9 to 5"
+}
+
+test "each line is on the side of a crease where its middle is" {
+  keys = " tOne\nTwo\nThree\rhf"
+  expect words_drawn(frame_after(keys)) == "Three"
+  expect words_drawn(frame_after(keys + " ")) == "oʍ⊥ ǝuO"
+}

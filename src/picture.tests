@@ -1,6 +1,7 @@
 import random
+import ./inks { inks_of, scattered_items }
 import ./scene { View }
-import ./slivers { drawn_item, drawn_model }
+import ./slivers { drawn_item, drawn_model, pick }
 
 // Returns the cells where the frame has this word, which is three letters long.
 fn cells_with(frame: Frame, word: Str) -> List<Rect> {
@@ -58,4 +59,74 @@ test "the picture is the right way round, fits the frame, and fills it one way" 
     == Rect.at(10, 0, 41, 22)
   expect Zoom(Rect.at(0, 0, 3000, 1000), 61, 22).cells(Rect.at(500, 200, 1000, 300))
     == Rect.at(10, 7, 21, 4)
+}
+
+// Returns each character of an item's text that the frame has, with its cell.
+fn marks_in(frame: Frame) -> List<(Char, Point)> {
+  var marks = List<(Char, Point)>()
+  for y, runs in frame.runs() {
+    var x = 0
+    for run in runs {
+      is_item = Kind.all.any(kind => run.style.background == :numbered(tint(kind)))
+      for char in run.text.chars {
+        if is_item and not " \u{a0}╌╎┌┐└┘".contains("{char}") { marks.push((char, Point { x, y })) }
+        x += 1
+      }
+    }
+  }
+
+  marks
+}
+
+// A letter that the reader meets, as it looks to them.
+data Met { char: Char, face: Face? }
+
+test "each letter is drawn on the panel where it prints and shows, or that panel has an ellipsis" (
+  seed: u64,
+) {
+  var rng = random.new(seed)
+  model = drawn_model(edit rng)
+  items = scattered_items(edit rng, model)
+  (app, paper) = (App(model.design(items)), model.paper())
+  layout = app.leaflet.layout
+  inks = items.flat_map(item => inks_of(item, layout))
+
+  for view in model.views() {
+    viewing = looking_at(app, view)
+    size = pick(edit rng, [(48, 20), (128, 44), (2 + rng.below(130), 2 + rng.below(50))])
+    var frame = Frame.new(size)
+    draw(edit frame, viewing)
+    marks = marks_in(frame)
+
+    // A cell on the border between two panels belongs to both.
+    (zoom, sights) = (Zoom(viewing.scene().outline, size.0, size.1), model.sights(view, paper))
+    faces = marks.map(
+      ((_, cell)) => sights
+        .filter(sight => zoom.cells(sight.area).has(cell))
+        .map(sight => layout.panels.face_at(sight.side, sight.corner))
+    )
+
+    met = inks.filter_map(ink => {
+      sight = try sights.first_where(each => ink.shows_in(each, paper))
+      grid = glyphs.rows("{ink.char}", 1, 1, false, ink.is_upside_down != sight.is_upside_down)
+      Met { char: grid[0][0], face: layout.panels.face_at(ink.side, ink.place) }
+    })
+
+    var cut_short = List<Face?>()
+    for position, (char, _) in marks {
+      if char == '…' {
+        expect met.any(letter => faces[position].has(letter.face))
+        cut_short.extend(faces[position])
+      } else {
+        expect met.first_where(letter => letter.char == char) is some(letter)
+          and faces[position].has(letter.face)
+          and faces[position].all(face => face == letter.face)
+        expect marks.count(((other, _)) => other == char) == 1
+      }
+    }
+
+    for letter in met {
+      expect marks.any(((char, _)) => char == letter.char) or cut_short.has(letter.face)
+    }
+  }
 }

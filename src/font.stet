@@ -48,6 +48,33 @@ pub fn width_of(char: Char, is_bold: Bool) -> Int {
   }
 }
 
+// How far a PDF reader really moves along for a character that the font has. Lines are broken and
+// centered by `width_of`, so making that one exact would change what prints.
+pub fn printed_width_of(char: Char, is_bold: Bool) -> Int {
+  match char {
+    '‘' | '’' | '‚' => if is_bold { 278 } else { 222 }
+    '¦' => if is_bold { 280 } else { 260 }
+    '“' | '”' | '„' => if is_bold { 500 } else { 333 }
+    '¶' => if is_bold { 556 } else { 537 }
+    'µ' | 'ð' | 'þ' => if is_bold { 611 } else { 556 }
+    '¡' | '‹' | '›' | '¹' | '²' | '³' | 'ˆ' | '˜' | '¨' | '¯' | '´' | '¸' => 333
+    '•' => 350
+    'º' => 365
+    'ª' => 370
+    '°' => 400
+    'ƒ' | '†' | '‡' | '¢' | '¤' | '§' => 556
+    '¬' | '±' | '×' | '÷' => 584
+    'Þ' => 667
+    'Ð' => 722
+    '©' | '®' => 737
+    'Ø' => 778
+    '¼' | '½' | '¾' => 834
+    'æ' => 889
+    'œ' => 944
+    else => width_of(char, is_bold)
+  }
+}
+
 test "Western European letters have codes, and others don't" {
   expect code_for('A') == 65 and code_for('é') == 0xe9 and code_for(' ') == 32
   expect code_for('€') == 0x80 and code_for('’') == 0x92 and code_for('Ÿ') == 0x9f
@@ -68,4 +95,14 @@ test "widths" {
   expect regular_widths.size == 95 and bold_widths.size == 95
   expect width_of('W', false) == 944 and width_of('i', false) == 222 and width_of('m', true) == 889
   expect width_of('É', true) == width_of('E', true)
+}
+
+test "no character that the font has prints wider than it's measured" {
+  is_bold = each(false, true)
+  for number in 0..0x2200 {
+    char = Char.of(u32(number)) else continue
+    if code_for(char) is not none {
+      expect printed_width_of(char, is_bold) <= width_of(char, is_bold)
+    }
+  }
 }

@@ -7,7 +7,9 @@ import ./items { Item, Lettering }
 pub data Line { text: Text, box: Rect }
 
 // The font has just these two kinds of space. Any other prints as a question mark.
-pub fn Line.has_ink(self) -> Bool { @text.chars.any(char => char is not ' ' | '\u{a0}') }
+pub fn is_space(char: Char) -> Bool { char is ' ' | '\u{a0}' }
+
+pub fn Line.has_ink(self) -> Bool { @text.chars.any(char => not is_space(char)) }
 
 pub data Typeset {
   // Only the lines that fit, since one that ran out of its item might land on a coupon unnoticed.
@@ -21,6 +23,11 @@ pub data Typeset {
 // inch.
 pub fn scaled(thousandths: Int, lettering: Lettering) -> Int {
   (thousandths * lettering.points * 254).ceil_div(72_000)
+}
+
+// Like `scaled`, but rounds down.
+pub fn scaled_down(thousandths: Int, lettering: Lettering) -> Int {
+  thousandths * lettering.points * 254 / 72_000
 }
 
 pub fn typeset(item: Item) -> Typeset {

@@ -1,10 +1,9 @@
 # Notes
 
 ## Open questions about the spec
-- What should a mailing do if some recipients have something on both sides, and others have a blank
-  side? For now it keeps every page, and prints two-sided. A file is printed one way throughout, so
-  leaving out just the blank pages would put one person's page behind another's, against rule 10.
-  A second file for the one-sided sheets would spare them, but the ticket doesn't ask for one.
+- Should the flat sheet show letters that lie on the strip that's trimmed off? Its picture has that
+  strip, with the line to cut along, but the reader never meets them. So for now they count as
+  showing in no view, by rule 15. Their item is flagged.
 
 ## Rules that must always hold
 1. Every panel has exactly one reverse side, which prints right behind it.
@@ -23,6 +22,7 @@
 12. The program never changes my list.
 13. Leaving out blank pages never loses or moves any text or coupon.
 14. A leaflet with something on both sides prints just as it would if no page were ever left out.
+15. The picture and the report never show me words where the reader won't meet them.
 
 ## Other rules
 - A fold line runs right across the sheet, vertically or horizontally. A new one is folded last, and
@@ -46,6 +46,8 @@
   down if it hangs that way in the first view where the reader sees it. An item that would be upside
   down at first sight is flagged, and isn't turned. If it crosses creases, that goes for each
   panel's part of it.
+- A letter whose middle is right on a crease counts as after it, in the order that it's read. In the
+  picture, blank lines give way to words when the cells run out.
 - Moving or resizing an item keeps its view, and keeps it on the paper that's flat in that view.
   Pasting it places it afresh. An item's view is a count of folds, so reordering them keeps a cover's
   text in the closed view.
@@ -73,7 +75,8 @@
   they don't count. Nor do ordinary and no-break spaces, but any other space that prints as a
   question mark does.
 - A mailing is one-sided if nobody who's saved in it has something on both sides. Each recipient then
-  gets the page that `p` would give them, so one may get a front and the next a back.
+  gets the page that `p` would give them, so one may get a front and the next a back. Otherwise
+  everybody keeps both pages, and there's no second file.
 - A one-sided PDF also asks the print dialog for one-sided printing.
 - The paper is A5, A4, A3, Letter, Legal or Tabloid, either way up. Changing it stretches the folds
   and the items, but not the size of the text.

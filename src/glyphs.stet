@@ -14,7 +14,13 @@ fn turned(char: Char) -> Char {
   }
 }
 
-// Returns `height` rows of `width` characters. Text that doesn't fit ends in an ellipsis.
+pub fn wrapped(text: Str, width: Size) -> List<Text> {
+  tui.wrap([tui.Run { text: as_printed(text) }], width)
+    .map(runs => copy runs.map(run => copy run.text).join("").trim_end())
+}
+
+// Returns `height` rows of `width` characters. Text that doesn't fit loses its blank lines, and
+// then ends in an ellipsis.
 pub fn rows(
   text: Str,
   width: Size,
@@ -25,10 +31,10 @@ pub fn rows(
   var grid = List.filled(height, List.filled(width, Char(' ')))
   if width == 0 or height == 0 { return grid }
 
-  lines = tui.wrap([tui.Run { text: as_printed(text) }], width)
-  for row, runs in lines.first_items(height) {
-    line = runs.map(run => copy run.text).join("")
-    chars = line.trim_end().char_list()
+  var lines = wrapped(text, width)
+  if lines.size > height { lines.retain(line => not line.is_empty()) }
+  for row, line in lines.first_items(height) {
+    chars = line.char_list()
     shown = chars.first_items(width)
     indent = if is_centered { (width - shown.size) / 2 } else { 0 }
     for column, char in shown { grid[row][indent + column] = char }
@@ -58,6 +64,11 @@ test "text wraps, and ends in an ellipsis if there's more" {
   expect shown(rows("Call us today", 8, 2, false, false)) == ["Call us ", "today   "]
   expect shown(rows("Call us today", 8, 1, false, false)) == ["Call us…"]
   expect shown(rows("歯", 3, 1, true, false)) == [" ? "]
+}
+
+test "blank lines give way to words" {
+  expect shown(rows("a\n\nb", 2, 3, false, false)) == ["a ", "  ", "b "]
+  expect shown(rows("a\n\nb", 2, 2, false, false)) == ["a ", "b "]
 }
 
 test "upside-down text starts at the bottom right" {

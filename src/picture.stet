@@ -1,10 +1,13 @@
 // Draws the paper as it lies in the current view, as large as the frame allows.
+part picture_text
+
 import extra/tui { Frame, Style }
 import ./app { App }
 import ./folding { Leaf }
 import ./geometry { Axis, Point, Rect, Span, in_mm }
 import ./glyphs
 import ./items { Item, Kind }
+import ./letters { Letters, windows_on }
 import ./panels { Face }
 import ./sheet { Side }
 
@@ -55,22 +58,26 @@ pub fn draw(edit frame: Frame, app: App) {
     fill(edit frame, cells, " ", ink(leaf.side_up(), black))
     draw_border(edit frame, cells, "─", "│", ink(leaf.side_up(), gray))
     shade_coupon_backs(edit frame, zoom, leaf, app)
+
+    // A crease shows through a box that crosses it, so that it's plain which side a letter is on.
+    draw_boxes(edit frame, zoom, leaf, app, cross_creases: true)
     draw_lines(edit frame, zoom, leaf, app)
     draw_names(edit frame, zoom, leaf, app)
-    for position, item in app.leaflet.design.items {
-      if item.side == leaf.side_up() and item.area.overlaps(leaf.area) {
-        draw_item(edit frame, zoom, leaf, app, position)
-      }
-    }
+    draw_boxes(edit frame, zoom, leaf, app, cross_creases: false)
   }
 
-  if app.mode is not :browsing { return }
-  cursor = zoom.cell(app.cursor)
+  if app.mode is :browsing { draw_cursor(edit frame, zoom.cell(app.cursor), app) }
+
+  // This comes last, so that nothing can hide a letter.
+  draw_text(edit frame, zoom, app)
+}
+
+fn draw_cursor(edit frame: Frame, cell: Point, app: App) {
   if app.selected is none {
-    frame.put(cursor.x, cursor.y, "+", Style { ..ink(app.face().side, red), bold: true })
+    frame.put(cell.x, cell.y, "+", Style { ..ink(app.face().side, red), bold: true })
   }
 
-  frame.cursor = (cursor.x, cursor.y)
+  frame.cursor = (cell.x, cell.y)
 }
 
 fn fill(edit frame: Frame, cells: Rect, mark: Str, style: Style) {
@@ -164,16 +171,15 @@ table tint(kind: Kind) -> u8 {
   :coupon  => 222
 }
 
+fn box_cells(zoom: Zoom, leaf: Leaf, item: Item) -> Rect {
+  outer = zoom.cells(leaf.pose.apply(item.area))
+  Rect.at(outer.x.start, outer.y.start, max(outer.x.length() - 1, 1), max(outer.y.length() - 1, 1))
+}
+
 // An item that's all on the leaf gets at least one cell inside its border, however small it is.
 // One that only loses its margin to trimming counts as all on the leaf.
 fn item_cells(zoom: Zoom, leaf: Leaf, item: Item, interior: Rect) -> Rect {
-  outer = zoom.cells(leaf.pose.apply(item.area))
-  cells = Rect.at(
-    outer.x.start,
-    outer.y.start,
-    max(outer.x.length() - 1, 1),
-    max(outer.y.length() - 1, 1),
-  )
+  cells = box_cells(zoom, leaf, item)
   if leaf.area.inset(-folding.reach).contains(item.area) { cells.fitted(interior) } else { cells }
 }
 
@@ -190,42 +196,62 @@ fn shade_coupon_backs(edit frame: Frame, zoom: Zoom, leaf: Leaf, app: App) {
   }
 }
 
-fn draw_item(edit frame: Frame, zoom: Zoom, leaf: Leaf, app: App, position: Size) {
-  interior = zoom.cells(leaf.on_table()).inset(1)
-  if interior.is_empty() { return }
-
+fn item_style(app: App, position: Size) -> Style {
   item = app.leaflet.items[position]
-  cells = item_cells(zoom, leaf, item, interior)
   is_flagged = app.leaflet.flags.any(flag => flag.item == position)
-  style = Style {
+  Style {
     color: :numbered(if is_flagged { red } else { black }),
     background: :numbered(tint(item.kind)),
     bold: item.lettering.is_bold,
     reverse: app.selected == position and app.mode is not :adjusting_fold(_),
   }
+}
 
-  // The item is drawn whole, and then cut to the leaf, since it may run round a fold.
+fn is_upside_down_on(leaf: Leaf, item: Item, app: App) -> Bool {
+  item.prints_upside_down(app.leaflet.layout) != leaf.is_upside_down()
+}
+
+// A coupon has a border, if that leaves room for its text.
+fn text_cells(item: Item, box: Rect) -> Rect {
+  if item.kind is :coupon and box.x.length() >= 8 and box.y.length() >= 4 {
+    box.inset(1)
+  } else {
+    box
+  }
+}
+
+fn draw_boxes(edit frame: Frame, zoom: Zoom, leaf: Leaf, app: App, cross_creases: Bool) {
+  for position, item in app.leaflet.design.items {
+    if item.side != leaf.side_up() or not item.area.overlaps(leaf.area) { continue }
+    if (app.leaflet.layout.panels.areas_under(item.area).size > 1) == cross_creases {
+      draw_box(edit frame, zoom, leaf, app, position)
+    }
+  }
+}
+
+// Draws the item's area without its text. One that has no text is labeled with its kind.
+fn draw_box(edit frame: Frame, zoom: Zoom, leaf: Leaf, app: App, position: Size) {
+  interior = zoom.cells(leaf.on_table()).inset(1)
+  if interior.is_empty() { return }
+
+  item = app.leaflet.items[position]
+  (cells, style) = (item_cells(zoom, leaf, item, interior), item_style(app, position))
+
+  // The box is drawn whole, and then cut to the leaf, since it may run round a fold.
   var own = Frame.new((cells.x.length(), cells.y.length()))
   whole = Rect.at(0, 0, own.columns, own.rows)
-  has_border = item.kind is :coupon and own.columns >= 8 and own.rows >= 4
-  if has_border { draw_border(edit own, whole, "╌", "╎", style) }
+  inside = text_cells(item, whole)
+  if inside != whole { draw_border(edit own, whole, "╌", "╎", style) }
 
-  text_cells = if has_border { whole.inset(1) } else { whole }
-  text = if item.text.is_empty() { "({item.kind.name})" } else { copy item.text }
-  is_upside_down = item.prints_upside_down(app.leaflet.layout) != leaf.is_upside_down()
+  label = if item.text.is_empty() { "({item.kind.name})" } else { "" }
   for row, chars in glyphs.rows(
-    text,
-    text_cells.x.length(),
-    text_cells.y.length(),
+    label,
+    inside.x.length(),
+    inside.y.length(),
     item.is_centered,
-    is_upside_down,
+    is_upside_down_on(leaf, item, app),
   ) {
-    own.put(
-      text_cells.x.start,
-      text_cells.y.start + row,
-      chars.map(char => "{char}").join(""),
-      style,
-    )
+    own.put(inside.x.start, inside.y.start + row, chars.map(char => "{char}").join(""), style)
   }
 
   shown = cells.common(interior)

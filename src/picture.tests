@@ -130,3 +130,19 @@ test "each letter is drawn on the panel where it prints and shows, or that panel
     }
   }
 }
+
+test "where there's room, no letter gives way to an ellipsis" (seed: u64) {
+  var rng = random.new(seed)
+  model = drawn_model(edit rng)
+  item = scattered_items(edit rng, model)[0]
+  (app, paper) = (looking_at(App(model.design([item])), item.view), model.paper())
+  sights = model.sights(item.view, paper)
+  under = inks_of(item, app.leaflet.layout)
+    .filter_map(ink => sights.first_where(each => ink.shows_in(each, paper))?.area)
+  if under.any(area => min(area.x.length(), area.y.length()) < 200) { return }
+
+  // A cell is at most a millimetre wide.
+  var frame = Frame.new((440, 220))
+  draw(edit frame, app)
+  expect marks_in(frame).size == under.size and not frame.text().contains("…")
+}

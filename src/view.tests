@@ -585,4 +585,17 @@ test "each line is on the side of a crease where its middle is" {
   keys = " tOne\nTwo\nThree\rhf"
   expect words_drawn(frame_after(keys)) == "Three"
   expect words_drawn(frame_after(keys + " ")) == "oʍ⊥ ǝuO"
+
+  flat = frame_after(keys + "o").text().lines()
+  crease = flat.find_where(line => line.contains("B2 297 mm ┄┄")) else panic("the box hides it")
+  expect flat[crease - 1].starts_with("│Two ") and flat[crease + 1].starts_with("│Three ")
+}
+
+test "a line that doesn't fit isn't drawn, since it doesn't print" {
+  keys = "tOne\nTwo\nThree\rr" + up + "\r"
+  expect words_drawn(frame_after(keys, (160, 96))) == "One"
+}
+
+test "an item's box doesn't hide the words of another" {
+  expect words_drawn(frame_after("tOne\rtTwo\rj")) == "One Two"
 }

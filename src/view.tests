@@ -599,3 +599,25 @@ test "a line that doesn't fit isn't drawn, since it doesn't print" {
 test "an item's box doesn't hide the words of another" {
   expect words_drawn(frame_after("tOne\rtTwo\rj")) == "One Two"
 }
+
+// Returns the views under which the report lists an item.
+fn views_listed(keys: Str) -> Text {
+  var views = List<Text>(), view = ""
+  for line in report.walk_through(app_after(keys).leaflet.value) {
+    if line.starts_with("  ") { views.push(view) } else { view = line.cut(':').0 }
+  }
+
+  views.join("; ")
+}
+
+test "the report doesn't list text on a panel that only its box reaches" {
+  expect views_listed(opening_hours) == "Closed, back; Flat, back"
+}
+
+test "the report doesn't list a word that a flap covers" {
+  expect views_listed("{left}{left}v{right.repeat(6)}tSurprise!\rf") == "Flat, front"
+}
+
+test "the report lists a word on a strip that a flap leaves bare" {
+  expect views_listed("{right}vl\x1b[1;2D\r{left}tSALE\r") == "Closed, front; Flat, front"
+}

@@ -1,9 +1,10 @@
 import random
 import ./addresses
 import ./design { Design }
+import ./inks { inks_of, scattered_items }
 import ./items { Kind }
 import ./samples { french_fold, letter_fold, parallel_fold, vertical }
-import ./slivers { Model, drawn_model }
+import ./slivers { Model, drawn_model, pick }
 
 fn leaflet_with(folds: [Fold], items: [Item] = []) -> Leaflet {
   var design = Design()
@@ -75,6 +76,35 @@ test "the walk-through lists an item in each view that shows it" {
     "Flat, back: B1 B2 B3",
     "  Text \"Your first check-u…\"",
   ]
+}
+
+test "an item is listed in just the views that show one of its printed letters" (seed: u64) {
+  var rng = random.new(seed)
+  model = drawn_model(edit rng)
+  items = scattered_items(edit rng, model).map(item => {
+    if rng.chance(0.2) { Item { ..item, text: pick(edit rng, ["", " \u{a0}"][..]) } } else { item }
+  })
+
+  (leaflet, paper) = (Leaflet(model.design(items)), model.paper())
+  var expected = List<Text>()
+  for view in model.views() {
+    expected.push(view_name(view, leaflet.layout))
+    sights = model.sights(view, paper)
+    for item in items {
+      // One that prints no letters is listed where more than a tenth of its area shows.
+      inks = inks_of(item, leaflet.layout)
+      is_met = if inks.is_empty() {
+        facing = sights.filter(sight => sight.side == item.side)
+        facing.sum(sight => sight.on_sheet().common(item.area).surface()) * 10 > item.area.surface()
+      } else {
+        inks.any(ink => sights.any(sight => ink.shows_in(sight, paper)))
+      }
+
+      if is_met { expected.push("  {item_name(item)}") }
+    }
+  }
+
+  expect walk_through(leaflet).map(line => copy line.cut(':').0) == expected
 }
 
 // Names the front of each panel that starts or ends at `edge`.

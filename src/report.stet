@@ -7,6 +7,7 @@ import ./geometry { Axis, Rect, Span, in_mm }
 import ./items { Item }
 import ./layout { Layout, TightFit }
 import ./leaflet { Leaflet }
+import ./letters { Letters, windows_on }
 import ./mailing { Mailing }
 import ./panels { Face }
 import ./scene { View }
@@ -169,18 +170,25 @@ pub fn mailing_warnings(mailing: Mailing) -> List<Text> {
 // What the reader meets in each view, from the closed leaflet to the flat sheet.
 pub fn walk_through(leaflet: Leaflet) -> List<Text> {
   layout = leaflet.layout
+  printed = leaflet.items.map(item => Letters(item, layout))
   var lines = List<Text>()
   for stage in reverse 0..=layout.closed_stage() {
     for is_turned in [false, true] {
       view = View { stage, is_turned }
       lines.push("{view_name(view, layout)}: {face_names(layout.faces_in(view), layout)}")
-      for item in leaflet.items {
-        if layout.scene(view).shows(item.side, item.area) { lines.push("  {item_name(item)}") }
+      for position, item in leaflet.items {
+        if is_met(item, printed[position], layout, view) { lines.push("  {item_name(item)}") }
       }
     }
   }
 
   lines
+}
+
+// An item that prints no letters goes by its area, as a panel does.
+fn is_met(item: Item, letters: Letters, layout: Layout, view: View) -> Bool {
+  if not letters.has_any_in(item.area) { return layout.scene(view).shows(item.side, item.area) }
+  windows_on(item, layout, view).any(window => letters.has_any_in(window.area))
 }
 
 pub fn item_summary(item: Item, layout: Layout) -> Text {

@@ -1,4 +1,5 @@
 // These tests run the real main on a simulated machine.
+import file_details
 import sim
 import tasks
 import extra/tui
@@ -984,5 +985,68 @@ test "recipients whose blank sides differ still get one page each" with scenario
     editor = open_with_list("Name,Front,Back\nAnn,a,\nBob,,b\nCy,,\n")
     press(editor, "t\{Front}\r t\{Back}\rP", three_one_sided)
     expect mailing_texts() == ["a", "b", ""]
+  })
+}
+
+// Replaces whatever has this name in the folder with a symbolic link.
+fn link(name: Str, target: Path) {
+  io.remove("mailer/{name}")
+  file_details.make_symlink(target, "mailer/{name}")
+}
+
+fn editor_with_one() -> HostProcess {
+  editor = open_editor()
+  editor.type_text("tOne\r")
+  _ = tasks.sleep(1s)
+  expect saved_items()[0].text == "One"
+  editor
+}
+
+test "a print isn't saved over the design through a link" with scenarios {
+  scenarios.run(main, autostart: false, () => {
+    editor = editor_with_one()
+    link("print.pdf", "design.json")
+    press(editor, "p", "The print isn't saved: it's the same file as design.json")
+    editor.type_text("q")
+    expect editor.wait_for_exit(2s) == 0
+    press(open_editor(), "\t", "Text \"One\"")
+  })
+}
+
+test "a mailing isn't saved over the design through a link" with scenarios {
+  scenarios.run(main, autostart: false, () => {
+    editor = open_with_list()
+    editor.type_text("t\{Name}\r")
+    _ = tasks.sleep(1s)
+    link("mailing.pdf", "design.json")
+    press(editor, "P", "The mailing isn't saved: it's the same file as design.json")
+    expect saved_items()[0].text == `{Name}`
+  })
+}
+
+test "a print isn't saved over a kept copy through a link" with scenarios {
+  scenarios.run(main, autostart: false, () => {
+    editor = editor_with_one()
+    write_file("mailer/design.other-1.json", "backup")
+    link("print.pdf", "design.other-1.json")
+    press(editor, "p", "The print isn't saved: it's the same file as design.other-1.json")
+    expect kept_copy(1) == "backup"
+  })
+}
+
+test "an edit isn't saved over a kept copy that design.json is a link to" with scenarios {
+  scenarios.run(main, autostart: false, () => {
+    first = editor_with_one()
+    first.type_text("q")
+    expect first.wait_for_exit(2s) == 0
+    before = saved_design()
+    io.rename("mailer/design.json", "mailer/design.other-1.json")
+    link("design.json", "design.other-1.json")
+
+    second = open_editor()
+    press(second, " tTwo\r", "Not saved: it's the same file as design.other-1.json")
+    second.type_text("q")
+    expect second.wait_for_exit(2s) == 1 and second.terminal_output().contains(`"text":"Two"`)
+    expect kept_copy(1) == before and kept_copy(2) is none
   })
 }

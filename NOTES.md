@@ -23,6 +23,7 @@
 13. Leaving out blank pages never loses or moves any text or coupon.
 14. A leaflet with something on both sides prints just as it would if no page were ever left out.
 15. The picture and the report never show me words where the reader won't meet them.
+16. Saving one of my leaflet's files never destroys another.
 
 ## Other rules
 - A fold line runs right across the sheet, vertically or horizontally. A new one is folded last, and
@@ -104,7 +105,9 @@
   filled in. Undo and redo keep the recipient who's showing.
 - In a mailing, a split and a fold's problems are flags for everyone. `s` leaves nobody out for a flag
   that everyone has. The same address in two rows gets two sheets.
-- A save fails if its file is a link to the list, or the list is a link to it. A list that's a link
-  out of the leaflet's folder can't be read.
+- Two of the leaflet's files are the same if they're hard links, or if symbolic links lead them to
+  one place, even if there's no file there yet. Any design.other-N.json counts as a kept copy. A save
+  goes through a link to any other file in the folder.
+- A list that's a link out of the leaflet's folder can't be read.
 - If the disk fails just after mailing.pdf has been replaced, the new mailing is there, whole. The
   status line says so, and asks for it to be saved again, since a power cut might undo it.

@@ -1,11 +1,15 @@
 // leaflet FOLDER
 //
 // Lays out a folded leaflet on the terminal, and keeps it in FOLDER.
+part main_links
+
 import cli
 import file_changes { Snapshot, snapshot }
+import file_details
 import io
 import json
 import screen_io { ScreenIo }
+import system
 import terminal
 import extra/term_ui as ui
 import ./addresses { Listing }
@@ -44,12 +48,6 @@ claim never uses files except [files.read, io.make_folders, io.lock, save, io.sa
 claim never uses io.save except [save_print, save_mailing]
 
 type Failure { message: LogLine }
-
-type WouldChangeList {}
-
-WouldChangeList is Shown {
-  fn text(self) -> LogLine { "it's the same file as addresses.csv" }
-}
 
 type State {
   app: App,
@@ -119,19 +117,6 @@ fn look_at(path: Path) -> Snapshot {
   snapshot(path)
 }
 
-// A save goes through a symbolic link, so any name in the folder may lead to the list.
-fn protect_list(folder: Path, path: Path) {
-  // A link that leaves the folder or goes round in a loop doesn't lead to anything that's saved.
-  is_list = io.is_same_file(path, list_file(folder)) catch io.Error {
-    reason: :denied | :invalid,
-    ..,
-  } {
-    false
-  }
-
-  if is_list { fail WouldChangeList {} }
-}
-
 // Saves the contents as design.other-N.json, with the lowest N that's free, and returns that name.
 fn save_copy(folder: Path, contents: [u8], edit unfinished: Text?) -> Text {
   claim if succeeds {
@@ -174,7 +159,7 @@ fn save(folder: Path, edit state: State) {
   // What's in the file is only replaced if the program knows it, or has made a copy of it.
   claim before Snapshot.replace_if_unchanged(seen, path, _) {
     path == design_file(folder)
-      and protect_list(folder, path) returned _
+      and protect_others(folder, "design.json") returned _
       and if seen.bytes is some(contents) {
         (old state).can_replace(contents)
           or contents == design_text((old state).app.leaflet.design).bytes
@@ -210,7 +195,7 @@ fn save(folder: Path, edit state: State) {
   // The file may change again while the copy or the design is being written, and then it starts
   // over.
   loop {
-    protect_list(folder, design_file(folder))
+    protect_others(folder, "design.json")
     seen = look_at(design_file(folder))
     if seen.bytes is some(contents) and not state.can_replace(contents) {
       state.copies.names.push(save_copy(folder, contents, edit state.copies.unfinished))
@@ -259,7 +244,7 @@ fn autosave(folder: Path, edit state: State) {
 fn save_print(folder: Path, edit app: App) {
   claim before io.save(path, contents, _) {
     path == print_file(folder)
-      and protect_list(folder, path) returned _
+      and protect_others(folder, "print.pdf") returned _
       and last App.take_print_request returned some(due)
       and contents == printing.pdf(due.items, due.layout).contents.bytes
   }
@@ -267,7 +252,7 @@ fn save_print(folder: Path, edit app: App) {
   leaflet = app.take_print_request() else return
   pdf = printing.pdf(leaflet.items, leaflet.layout)
   {
-    protect_list(folder, print_file(folder))
+    protect_others(folder, "print.pdf")
     io.save(print_file(folder), pdf.contents)
   } catch e {
     return app.say("The print isn't saved: {e}")
@@ -297,7 +282,7 @@ fn reread_list(folder: Path, edit app: App) {
 fn save_mailing(folder: Path, edit app: App) {
   claim before io.save(path, contents, _) {
     path == mailing_file(folder)
-      and protect_list(folder, path) returned _
+      and protect_others(folder, "mailing.pdf") returned _
       and last App.take_mailing_request returned some(due)
       and contents == due.mailing.pdf(due.mailing.chosen(due.choice)).contents.bytes
   }
@@ -326,7 +311,7 @@ fn save_mailing(folder: Path, edit app: App) {
 // which comes after the file has been replaced.
 fn write_mailing(folder: Path, contents: [u8]) -> Bool {
   path = mailing_file(folder)
-  protect_list(folder, path)
+  protect_others(folder, "mailing.pdf")
   earlier = io.stat(path)
   io.save(path, contents) catch e {
     if io.stat(path) == earlier { fail e }

@@ -1,7 +1,5 @@
 // These tests run the real main on a simulated machine.
-import file_details
 import sim
-import system
 import tasks
 import extra/tui
 import server/scenarios {

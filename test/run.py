@@ -137,6 +137,21 @@ def linked():
         assert open(f"{folder}/{target}").read() == contents
 
 
+def linked_to_design():
+    """However the link is spelled, a print doesn't take the design's place, even while it's free."""
+    for number, spelling in enumerate(["design.json", "../{0}/design.json", "{1}/{0}/design.json"]):
+        folder, refusal = f"joined-{number}", "the same file as design.json"
+        os.mkdir(folder)
+        os.symlink(spelling.format(folder, os.getcwd()), f"{folder}/print.pdf")
+        run(folder, [("p", refusal)])
+        assert os.listdir(folder) == ["print.pdf"]
+
+        with open(f"{folder}/design.json", "w") as file:
+            file.write("{}")
+        run(folder, [("p", refusal)])
+        assert open(f"{folder}/design.json").read() == "{}"
+
+
 def odd_lists():
     """A list that's a pipe, a folder or a link to nowhere useful is refused, and p still works."""
     for number, make in enumerate([
@@ -244,6 +259,7 @@ greetings_card()
 first_mailer()
 replaced()
 linked()
+linked_to_design()
 odd_lists()
 longest_list()
 longest_one_sided()

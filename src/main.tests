@@ -1136,3 +1136,31 @@ test "a link to any other file is still saved through, even if it has a leaflet'
     }
   })
 }
+
+test "quitting saves the design on the screen if its file has been deleted or emptied"
+    with scenarios {
+  scenarios.run(main, autostart: false, () => {
+    editor = editor_with_one()
+    is_emptied = each(false, true)
+    if is_emptied { write_file("mailer/design.json", "") } else { delete_design() }
+    editor.type_text("q")
+    expect editor.wait_for_exit(2s) == 0
+    expect kept_copies().size == (if is_emptied { 1 } else { 0 })
+    if is_emptied {
+      expect kept_copy(1) == "" and screen(editor).contains("kept as design.other-1.json")
+    }
+
+    press(open_editor(), "\t", "Text \"One\"")
+  })
+}
+
+test "quitting with no edit leaves a valid design that something else put there" with scenarios {
+  scenarios.run(main, autostart: false, () => {
+    editor = editor_with_one()
+    write_file("mailer/design.json", saved_design().replace("One", "Old"))
+    before = disk_changes()
+    editor.type_text("q")
+    expect editor.wait_for_exit(2s) == 0 and disk_changes() == before
+    press(open_editor(), "\t", "Text \"Old\"")
+  })
+}

@@ -1164,3 +1164,105 @@ test "quitting with no edit leaves a valid design that something else put there"
     press(open_editor(), "\t", "Text \"Old\"")
   })
 }
+
+type Stop = quit | ctrl_c | term | hangup | interrupt | end_of_input
+
+fn stop(editor: HostProcess, how: Stop) -> Int? {
+  match how {
+    :quit => editor.type_text("q")
+    :ctrl_c => editor.type_text("\x03")
+    :term => editor.signal(:term)
+    :hangup => editor.signal(:hup)
+    :interrupt => editor.signal(:int)
+    :end_of_input => editor.close_input()
+  }
+
+  editor.wait_for_exit(6s)
+}
+
+// What has become of design.json by the time the program stops.
+type Fate = untouched | deleted | folder_deleted | cut_short | replaced(Stranger) | unusable
+
+test "however it's stopped, and whatever became of design.json, a design is left" with scenarios {
+  scenarios.run(main, autostart: false, () => {
+    var editor = editor_with_one()
+    own = saved_design()
+
+    // The design may only have been read in this run, and never saved.
+    if each(false, true) {
+      expect stop(editor, :quit) == 0
+      editor = open_editor()
+    }
+
+    fates: List<Fate> = [:untouched, :deleted, :folder_deleted, :cut_short, :unusable]
+    fate = each(fates + Stranger.all.map(stranger => Fate.replaced(stranger)))
+    match fate {
+      :untouched => {}
+      :deleted => delete_design()
+      :folder_deleted => io.remove_tree("mailer")
+      :cut_short => write_file("mailer/design.json", own[..own.size / 2])
+      :replaced(stranger) => write_file("mailer/design.json", stranger.contents)
+      :unusable => {
+        delete_design()
+        write_file("mailer/design.json/notes", "in a folder")
+      }
+    }
+
+    (left, before) = (read_file_bytes("mailer/design.json"), disk_changes())
+    expect stop(editor, each(Stop.all)) is not none
+    match fate {
+      :untouched | :replaced(:valid) => expect disk_changes() == before
+      :deleted | :folder_deleted => expect saved_design() == own and kept_copies().is_empty()
+      :cut_short | :replaced(_) => {
+        expect saved_design() == own and left is some(contents) and kept_copies() == [contents]
+        expect screen(editor).contains("kept as design.other-1.json")
+      }
+      :unusable => {
+        expect editor.terminal_output().contains(`"text":"One"`)
+        expect read_file("mailer/design.json/notes") == "in a folder"
+      }
+    }
+  })
+}
+
+test "a new folder only gets a file if it's been edited, even if that's undone" with scenarios {
+  scenarios.run(main, autostart: false, () => {
+    editor = open_editor()
+    is_edited = each(false, true)
+    press(editor, if is_edited { "vu " } else { "u " }, "Flat, back")
+    expect stop(editor, each(Stop.all)) is not none
+    expect io.list_names("mailer").size == (if is_edited { 1 } else { 0 })
+  })
+}
+
+test "a design that's a link to a kept copy can be read and quit without a failure" with scenarios {
+  scenarios.run(main, autostart: false, () => {
+    write_file("mailer/design.other-1.json", "\{}")
+    link("design.json", "design.other-1.json")
+    expect stop(open_editor(), :quit) == 0 and kept_copy(1) == "\{}"
+  })
+}
+
+test "a valid design that comes while it's stopping is left, until the instant before the save"
+    with scenarios {
+  scenarios.run(main, autostart: false, () => {
+    editor = editor_with_offer()
+    editor.type_text("j")
+    _ = tasks.sleep(1s)
+    write_file("mailer/design.json", "")
+    operation = each(1..=last_operation)
+    (_, is_late) = sim.pause_at_file_operation(
+      operation,
+      1m,
+      () => _ = stop(editor, :quit),
+      _ => {
+        is_written = is_about_to_replace()
+        write_file("mailer/design.json", "\{}")
+        is_written
+      },
+    )
+
+    if operation == last_operation { expect is_late is none }
+    if is_late == false { expect saved_design() == "\{}" }
+  })
+}

@@ -89,7 +89,10 @@
 - A design.json that can't be read or copied during a save is left alone, and the save has failed.
   No copy is made of a deleted file, or of what the program last read or wrote, even if that save
   was reported as failed. An earlier version of its own that comes back is copied like any other.
-- With nothing to save, nothing is written, even if design.json has been replaced or deleted.
+- With no unsaved edit, design.json is only looked at when the program stops. If the whole folder
+  has gone by then, it's made again. If the file can't be read, the save has failed. An edit that's
+  undone still counts as editing a new folder. With no edit, a new folder is left as it is, even if
+  something else has put an invalid design.json there.
 - When the program stops, it names every copy that it has made, since a key or a dialog may have
   taken one off the status line unread.
 - A list's quoting is broken if a quote isn't closed, is in an unquoted cell or has text after it.

@@ -213,6 +213,8 @@ fn App.adopt(edit self, take design: Design, view: View) {
 
 fn App.version(self) -> Version { Version { design: Frozen.of(@leaflet.design), view: @view } }
 
+pub fn App.was_edited(self) -> Bool { not (@past.is_empty() and @future.is_empty()) }
+
 pub fn App.undo(edit self) {
   earlier = @past.pop() else return @say("There's nothing to undo.")
   @future.push(@version())

@@ -76,6 +76,11 @@ fn State.can_replace(self, contents: [u8]) -> Bool {
 
 fn State.has_changes(self) -> Bool { @saved?.value != @app.leaflet.design }
 
+// There was no design to read, and none has been made.
+fn State.is_new(self) -> Bool {
+  @replaceable.is_empty() and not @app.was_edited() and not @has_changes()
+}
+
 fn design_file(folder: Path) -> Path { "{folder}/design.json" }
 
 fn print_file(folder: Path) -> Path { "{folder}/print.pdf" }
@@ -117,6 +122,11 @@ fn look_at(path: Path) -> Snapshot {
   snapshot(path)
 }
 
+fn holds_design(seen: Snapshot) -> Bool {
+  _ = json.decode_saved<Design>(seen.bytes else return false) catch _ { return false }
+  true
+}
+
 // Saves the contents as design.other-N.json, with the lowest N that's free, and returns that name.
 fn save_copy(folder: Path, contents: [u8], edit unfinished: Text?) -> Text {
   claim if succeeds {
@@ -148,6 +158,7 @@ fn save_copy(folder: Path, contents: [u8], edit unfinished: Text?) -> Text {
   }
 }
 
+// With no unsaved edit, it only writes if design.json is missing or isn't a valid design.
 fn save(folder: Path, edit state: State) {
   claim never uses files except [
     files.read,
@@ -167,6 +178,10 @@ fn save(folder: Path, edit state: State) {
       }
   }
 
+  claim before Snapshot.replace_if_unchanged(seen, _, _) {
+    (old state).has_changes() or holds_design(seen) returned false
+  }
+
   // Another program's file never becomes known without a copy, and an old version is forgotten.
   claim every known in state.replaceable {
     known.value == design_text(state.app.leaflet.design).bytes
@@ -174,13 +189,16 @@ fn save(folder: Path, edit state: State) {
         and ((old state).can_replace(known.value) or save_copy(folder, known.value) returned _))
   }
 
-  // The design only counts as saved once it has been written.
+  // An edit only counts as saved once it has been written. With none, the file is still checked.
   claim state.app == old state.app
   claim if succeeds {
     state.saved?.value == state.app.leaflet.design
-      and any Snapshot.replace_if_unchanged(_, path, contents) returned _ {
+      and ((any Snapshot.replace_if_unchanged(_, path, contents) returned _ {
         path == design_file(folder) and contents == design_text(state.app.leaflet.design).bytes
-      }
+      })
+        or (not (old state).has_changes() and any snapshot(path, _) returned seen {
+          path == design_file(folder) and holds_design(seen) returned true
+        }))
   }
 
   // A save that fails may still have replaced the file, so no later edit or undo counts as saved.
@@ -190,13 +208,16 @@ fn save(folder: Path, edit state: State) {
 
   design = state.app.leaflet.design
   written = Frozen.of(design_text(design).into_bytes())
+  has_changes = state.has_changes()
   state.saved = none
 
   // The file may change again while the copy or the design is being written, and then it starts
   // over.
   loop {
-    protect_others(folder, "design.json")
     seen = look_at(design_file(folder))
+    if not has_changes and holds_design(seen) { break }
+
+    protect_others(folder, "design.json")
     if seen.bytes is some(contents) and not state.can_replace(contents) {
       state.copies.names.push(save_copy(folder, contents, edit state.copies.unfinished))
       state.copies.unfinished = none
@@ -372,6 +393,9 @@ fn edit_on_screen(folder: Path, edit state: State) -> ui.Ending {
 fn save_at_exit(folder: Path, edit state: State) {
   claim if succeeds { state.saved?.value == state.app.leaflet.design } else { Console.print called }
 
+  // Whatever it remembers saving, the file may have gone since.
+  claim if succeeds { state.is_new() or save(folder, _) returned _ }
+
   // Stopping can't be undone, so it never deletes an item or leaves one without its text.
   claim every position, item in (old state).app.leaflet.design.items {
     state.app.leaflet.design.items.get(position) is some(kept)
@@ -380,8 +404,11 @@ fn save_at_exit(folder: Path, edit state: State) {
 
   // Text that was still being typed is kept too.
   state.app.rescue_draft()
-  if state.has_changes() {
-    save(folder, edit state) catch e {
+  if not state.is_new() {
+    {
+      if not io.exists(folder) { io.make_folders(folder) }
+      save(folder, edit state)
+    } catch e {
       Console.print(json.encode(state.app.leaflet.design))
       name_copies(state.copies)
       fail Failure { message: "can't save the design, so it's printed above: {e}" }

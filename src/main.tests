@@ -409,11 +409,11 @@ test "a deleted file needs no copy, and with nothing to save, nothing is written
     _ = tasks.sleep(1s)
     expect saved_items()[0].is_centered
 
-    write_file("mailer/design.json", "replacement")
+    write_file("mailer/design.json", "\{}")
     before = disk_changes()
     editor.type_text("q")
     expect editor.wait_for_exit(2s) == 0 and disk_changes() == before
-    expect saved_design() == "replacement" and kept_copy(1) is none
+    expect saved_design() == "\{}" and kept_copy(1) is none
   })
 }
 

@@ -8,6 +8,7 @@ import os
 import pty
 import re
 import select
+import shutil
 import signal
 import struct
 import subprocess
@@ -113,6 +114,15 @@ def replaced():
     run("replaced", [(lambda: os.mkfifo(path), ""), ("v", "saved:"), (restore, "design.other-1.json")])
     assert open("replaced/design.other-1.json").read() == "not json"
     assert len(json.load(open(path))["folds"]) == 1
+
+
+def removed():
+    """With no unsaved edit, q puts back a design that has gone, even with its folder."""
+    run("removed", [("v", "Fold 1 is added")])
+    for remove in [lambda: os.remove("removed/design.json"), lambda: shutil.rmtree("removed")]:
+        run("removed", [(remove, "")])
+        assert os.listdir("removed") == ["design.json"]
+        assert len(json.load(open("removed/design.json"))["folds"]) == 1
 
 
 def linked():
@@ -258,6 +268,7 @@ letter_fold()
 greetings_card()
 first_mailer()
 replaced()
+removed()
 linked()
 linked_to_design()
 odd_lists()

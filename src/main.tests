@@ -1266,3 +1266,25 @@ test "a valid design that comes while it's stopping is left, until the instant b
     if is_late == false { expect saved_design() == "\{}" }
   })
 }
+
+// Returns the sidebar's words, however they're wrapped.
+fn sidebar_text(editor: HostProcess) -> Text {
+  chars = screen(editor)
+    .lines()[1..21]
+    .flat_map(line => { copy line.pad_end(80).char_list().last_items(32) })
+
+  chars.map(char => "{char}").join("").words().list().join(" ")
+}
+
+fn expect_unreadable_list(editor: HostProcess, why: Str) {
+  press(editor, "L", "There's no list. addresses.csv is refused: it can't be read: {why}.")
+  expect sidebar_text(editor)
+    .contains("addresses.csv is refused Why: it can't be read: {why}. Folds")
+}
+
+test "a list that's a folder is said to be one" with scenarios {
+  scenarios.run(main, autostart: false, () => {
+    io.make_folders(list_path)
+    expect_unreadable_list(open_editor(), "it's a folder")
+  })
+}

@@ -10,6 +10,7 @@ import re
 import select
 import shutil
 import signal
+import stat
 import struct
 import subprocess
 import termios
@@ -162,6 +163,19 @@ def linked_to_design():
         assert open(f"{folder}/design.json").read() == "{}"
 
 
+def refuses_to_start(folder, reason):
+    ended = subprocess.run([os.environ["PROGRAM"], folder], capture_output=True, text=True, timeout=10)
+    assert ended.returncode == 1 and "can't read the design" in ended.stderr and reason in ended.stderr, ended
+
+
+def piped_design():
+    """Nobody writes to the pipe, so reading it would never end."""
+    os.mkdir("piped")
+    os.mkfifo("piped/design.json")
+    refuses_to_start("piped", "it's a pipe")
+    assert os.listdir("piped") == ["design.json"] and stat.S_ISFIFO(os.stat("piped/design.json").st_mode)
+
+
 def odd_lists():
     """A list that's a pipe, a folder or a link to nowhere useful is refused, and p still works."""
     for number, make in enumerate([
@@ -271,6 +285,7 @@ replaced()
 removed()
 linked()
 linked_to_design()
+piped_design()
 odd_lists()
 longest_list()
 longest_one_sided()

@@ -47,6 +47,10 @@ claim before io.save(_, _, _) { claim_folder returned _ and load returned _ }
 claim never uses files except [files.read, io.make_folders, io.lock, save, io.save]
 claim never uses io.save except [save_print, save_mailing]
 
+// Whatever is read is first seen to be a file, since reading a named pipe could wait for ever.
+claim never uses io.read except [look_at]
+claim never uses snapshot except [look_at]
+
 type Failure { message: LogLine }
 
 type State {
@@ -116,8 +120,11 @@ fn load(folder: Path) -> State {
   State { ..State(design), replaceable: [Frozen.of(bytes)] }
 }
 
-// Anything but a file is refused, since reading a named pipe could wait for ever.
 fn look_at(path: Path) -> Snapshot {
+  claim before snapshot(read_path, _) {
+    last io.stat(read_path) returned found and (found is none or found?.kind == :file)
+  }
+
   if io.stat(path) is some(found) and found.kind is not :file { fail io.error(path, :not_file) }
   snapshot(path)
 }

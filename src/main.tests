@@ -1288,3 +1288,17 @@ test "a list that's a folder is said to be one" with scenarios {
     expect_unreadable_list(open_editor(), "it's a folder")
   })
 }
+
+test "whyever the list can't be read, all of the reason shows, without the path" with scenarios {
+  scenarios.run(main, autostart: false, () => {
+    editor = open_with_list()
+    why = each("access is denied", "it's a link loop", "a system error")
+    match why {
+      "access is denied" => main_host().edit_disk(disk => disk.denied = [list_path])
+      "it's a link loop" => link("addresses.csv", "addresses.csv")
+      else => main_host().edit_disk(disk => disk.failing_calls = [0])
+    }
+
+    expect_unreadable_list(editor, why)
+  })
+}

@@ -10,7 +10,7 @@ import re
 import select
 import shutil
 import signal
-import stat
+import socket
 import struct
 import subprocess
 import termios
@@ -163,27 +163,47 @@ def linked_to_design():
         assert open(f"{folder}/design.json").read() == "{}"
 
 
-def refuses_to_start(folder, reason):
-    ended = subprocess.run([os.environ["PROGRAM"], folder], capture_output=True, text=True, timeout=10)
-    assert ended.returncode == 1 and "can't read the design" in ended.stderr and reason in ended.stderr, ended
+def make_socket(path):
+    with socket.socket(socket.AF_UNIX) as listener:
+        listener.bind(path)
 
 
-def piped_design():
-    """Nobody writes to the pipe, so reading it would never end."""
-    os.mkdir("piped")
-    os.mkfifo("piped/design.json")
-    refuses_to_start("piped", "it's a pipe")
-    assert os.listdir("piped") == ["design.json"] and stat.S_ISFIFO(os.stat("piped/design.json").st_mode)
+def link_to_pipe(path):
+    os.mkfifo(f"{path}.real")
+    os.symlink(os.path.basename(path) + ".real", path)
+
+
+# Things that aren't files, and why a list that's one of them can't be read.
+ODDITIES = [
+    (os.mkfifo, "it's a pipe"),
+    (link_to_pipe, "it's a pipe"),
+    (make_socket, "it's a socket"),
+    (os.mkdir, "it's a folder"),
+    (lambda path: os.symlink(os.path.basename(path), path), "it's a link loop"),
+    (lambda path: os.symlink("..", path), "access is denied"),
+]
+
+
+def odd_designs():
+    """Nobody writes to a pipe, so reading one would never end."""
+    for number, (make, why) in enumerate(ODDITIES):
+        folder = f"odd-design-{number}"
+        os.mkdir(folder)
+        make(f"{folder}/design.json")
+        before = os.lstat(f"{folder}/design.json"), os.listdir(folder)
+        ended = subprocess.run([os.environ["PROGRAM"], folder], capture_output=True, text=True, timeout=10)
+        assert ended.returncode == 1 and "can't read the design" in ended.stderr and why in ended.stderr, ended
+        assert os.path.samestat(os.lstat(f"{folder}/design.json"), before[0]) and os.listdir(folder) == before[1]
 
 
 def odd_lists():
-    """A list that's a pipe, a folder or a link to nowhere useful is refused, and p still works."""
-    for number, make in enumerate([
-        os.mkfifo, os.mkdir, lambda path: os.symlink("addresses.csv", path), lambda path: os.symlink("..", path)
-    ]):
+    """A list that isn't a file is refused, with a reason that fits 80 columns, and p still works."""
+    for number, (make, why) in enumerate(ODDITIES):
         os.mkdir(f"odd-{number}")
         make(f"odd-{number}/addresses.csv")
-        run(f"odd-{number}", [("t{Name}\rP", "There's no list. addresses.csv is refused"), ("p", "Saved print.pdf")])
+        status = f"There's no list. addresses.csv is refused: it can't be read: {why}."
+        assert len(status) <= 80
+        run(f"odd-{number}", [("t{Name}\rP", status), ("p", "Saved print.pdf")])
 
 
 def longest_list():
@@ -285,7 +305,7 @@ replaced()
 removed()
 linked()
 linked_to_design()
-piped_design()
+odd_designs()
 odd_lists()
 longest_list()
 longest_one_sided()

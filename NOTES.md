@@ -111,6 +111,8 @@
 - Two of the leaflet's files are the same if they're hard links, or if symbolic links lead them to
   one place, even if there's no file there yet. Any design.other-N.json counts as a kept copy. A save
   goes through a link to any other file in the folder.
+- If design.json isn't a file or can't be read, the program stops at the start with status 1 and the
+  reason. For a list that can't be read, the reason is given without the path.
 - A list that's a link out of the leaflet's folder can't be read.
 - If the disk fails just after mailing.pdf has been replaced, the new mailing is there, whole. The
   status line says so, and asks for it to be saved again, since a power cut might undo it.

@@ -53,6 +53,19 @@ claim never uses snapshot except [look_at]
 
 type Failure { message: LogLine }
 
+type NotFile { kind: system.FileKind }
+
+NotFile is Shown {
+  fn text(self) -> LogLine {
+    match @kind {
+      :pipe => "it's a pipe"
+      :socket => "it's a socket"
+      :char_device | :block_device => "it's a device"
+      else => "it isn't a file"
+    }
+  }
+}
+
 type State {
   app: App,
   // The design that the folder holds. After a save fails, that isn't known.
@@ -98,21 +111,24 @@ fn file_in(folder: Path, name: Str) -> Path { "{folder}/{name}" }
 fn design_text(design: Design) -> Text { json.pretty(json.encode(design)) + "\n" }
 
 fn load(folder: Path) -> State {
-  claim before io.read(path, _) { path == design_file(folder) }
+  claim before snapshot(path, _) { path == design_file(folder) }
 
   // A new design is only started if there's no file at all.
   claim if succeeds {
-    (any io.read(_, _) returned contents {
-      json.decode_saved<Design>(contents) == result.app.leaflet.design
-        and result.replaceable == [Frozen.of(contents)]
-    }) or (io.read failed io.Error { reason: :missing, .. } and result.replaceable.is_empty())
+    any snapshot(_, _) returned seen {
+      match seen.bytes {
+        some(contents) => json.decode_saved<Design>(contents) == result.app.leaflet.design
+          and result.replaceable == [Frozen.of(contents)]
+        none => result.replaceable.is_empty()
+      }
+    }
   }
 
-  bytes = io.read(design_file(folder)) catch e {
-    if e.reason is :missing { return State(Design()) }
+  seen = look_at(design_file(folder)) catch e {
     fail Failure { message: "can't read the design: {e}" }
   }
 
+  bytes = seen.bytes else return State(Design())
   design = json.decode_saved<Design>(bytes) catch e {
     fail Failure { message: "design.json isn't a valid design, so it's left alone: {e}" }
   }
@@ -125,8 +141,11 @@ fn look_at(path: Path) -> Snapshot {
     last io.stat(read_path) returned found and (found is none or found?.kind == :file)
   }
 
-  if io.stat(path) is some(found) and found.kind is not :file { fail io.error(path, :not_file) }
-  snapshot(path)
+  match io.stat(path)?.kind {
+    none | some(:file) => snapshot(path)
+    some(:folder) => fail io.error(path, :is_folder)
+    some(kind) => fail NotFile { kind }
+  }
 }
 
 fn holds_design(seen: Snapshot) -> Bool {
@@ -292,8 +311,25 @@ fn save_print(folder: Path, edit app: App) {
 }
 
 fn read_list(folder: Path) -> Listing {
-  seen = look_at(list_file(folder)) catch e { return :refused(:unreadable(e.unquoted())) }
+  seen = look_at(list_file(folder)) catch e {
+    return :refused(:unreadable(match e {
+      NotFile(odd) => "{odd}"
+      io.Error(error) => in_brief(error.reason)
+    }))
+  }
+
   Listing.of(seen.bytes else return :missing)
+}
+
+// Why the list can't be read. A status line of 80 columns has room for just 18 characters of this.
+fn in_brief(reason: system.FsError) -> Text {
+  match reason {
+    :invalid => "it's a link loop"
+    :changed => "it keeps changing"
+    :too_many => "too much is open"
+    :other => "a system error"
+    else => "{reason}"
+  }
 }
 
 // Reads the list again if that has been asked for.

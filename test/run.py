@@ -192,7 +192,10 @@ def odd_designs():
         make(f"{folder}/design.json")
         before = os.lstat(f"{folder}/design.json"), os.listdir(folder)
         ended = subprocess.run([os.environ["PROGRAM"], folder], capture_output=True, text=True, timeout=10)
-        assert ended.returncode == 1 and "can't read the design" in ended.stderr and why in ended.stderr, ended
+        assert ended.returncode == 1 and "can't read the design" in ended.stderr, ended
+
+        # Only the status line needs a shorter reason for a loop than the system's.
+        assert ("the path or the operation is invalid" if "loop" in why else why) in ended.stderr, ended
         assert os.path.samestat(os.lstat(f"{folder}/design.json"), before[0]) and os.listdir(folder) == before[1]
 
 

@@ -44,7 +44,9 @@ test "text is drawn upright in its own view, and in any other as the model's pap
       expect upright.is_empty() and inverted.is_empty()
     }
 
-    sight = sights.first_where(each => each.on_sheet().inset(80).contains(item.area)) else continue
+    // The flat sheet also has the lines to cut along, and letters keep inside those too.
+    sight = sights.first_where(each => each.on_sheet().common(paper).inset(80).contains(item.area))
+      else continue
     box = Zoom(viewing.scene().outline, 130, 60).cells(model.seen(view, item.area))
     if view == item.view or sight.is_upside_down == own.is_upside_down {
       expect upright == [Rect.at(box.x.start, box.y.start, 3, 1)] and inverted.is_empty()

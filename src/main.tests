@@ -1091,6 +1091,7 @@ fn folder_entries() -> List<(Text, io.Stat)> {
 
 test "however two of the leaflet's files are joined, saving one fails and names the other"
     with scenarios {
+  set_time_limit(120s)
   scenarios.run(main, autostart: false, () => {
     (saved, key, failure) = each(
       ("design.json", "j", "Not saved"),

@@ -7,7 +7,8 @@ import server/scenarios {
   write_file,
 }
 import ./items { Item }
-import ./samples { households, mailer_keys }
+import ./keystrokes { escape, left, mailer_keys, pasting, right, up }
+import ./samples { households }
 
 fn screen(editor: HostProcess) -> Text {
   var pane = tui.Pane.new(80, 24, 0)
@@ -220,7 +221,7 @@ test "p saves the print, but asks first if anything is flagged" with scenarios {
 test "soft hyphens that are pasted from a web page don't print" with scenarios {
   scenarios.run(main, autostart: false, () => {
     editor = open_editor()
-    press(editor, "t\x1b[200~Ortho\u{ad}don\u{ad}tics\x1b[201~\rp", "Saved print.pdf")
+    press(editor, "t" + pasting("Ortho\u{ad}don\u{ad}tics") + "\rp", "Saved print.pdf")
     expect read_file("mailer/print.pdf") is some(print) and print.contains("(Orthodontics)")
   })
 }
@@ -268,7 +269,7 @@ test "no key but Enter or Esc ends the typing, with Alt or without" with scenari
       expect screen(editor).contains("Esc cancel")
     }
 
-    press(editor, "\x1b", "t text")
+    press(editor, escape, "t text")
   })
 }
 
@@ -648,7 +649,7 @@ fn pages_of(pdf: Str) -> List<Text> {
 fn mailing_pages() -> List<Text> { pages_of(saved_mailing() else panic("there's no mailing")) }
 
 // Esc by itself is only told from the start of another key after a pause.
-fn press_escape(editor: HostProcess) { press(editor, "\x1b", "? help") }
+fn press_escape(editor: HostProcess) { press(editor, escape, "? help") }
 
 test "P saves two pages for each recipient, just as p would print them" with scenarios {
   scenarios.run(main, autostart: false, () => {
@@ -658,7 +659,7 @@ test "P saves two pages for each recipient, just as p would print them" with sce
     expect mailing_pages().size == 6 and read_file("mailer/print.pdf") is none
     expect screen(editor).contains("Recipient 1 of 3, row 2")
 
-    press(editor, "oo \x1b[A" + "\x1b[D".repeat(30) + "tDear \{name},\rP", "Dear Ann Lee,")
+    press(editor, "oo {up}{left.repeat(30)}tDear \{name},\rP", "Dear Ann Lee,")
     _ = tasks.sleep(1s)
     pages = mailing_pages()
     expect pages[0].contains("(Dear Ann Lee,)") and pages.size == 6
@@ -716,7 +717,7 @@ fn dialog_text(editor: HostProcess) -> Text {
 test "P flags a row that isn't showing" with scenarios {
   scenarios.run(main, autostart: false, () => {
     editor = open_with_list("Name\nAnn Lee\nChristopher Wood\n")
-    press(editor, "t\{Name}\rjm\x1b[D\rr" + "\x1b[D".repeat(25) + "\r", "37 × 20 mm")
+    press(editor, "t\{Name}\rjm{left}\rr{left.repeat(25)}\r", "37 × 20 mm")
     expect not screen(editor).contains("Flagged")
     press(editor, "P", "despite 1 flag?")
     expect dialog_text(editor).contains("is too near the edge for most printers. For row 3.")
@@ -909,7 +910,7 @@ test "the back only has a page while there's text on it" with scenarios {
 test "if both sides are blank, the front is kept with its crease marks" with scenarios {
   scenarios.run(main, autostart: false, () => {
     // A fold that's off center is in another place on the back.
-    (keys, crease) = each(("vp", "420.94"), ("\x1b[C".repeat(5) + "vp", "561.26"))
+    (keys, crease) = each(("vp", "420.94"), (right.repeat(5) + "vp", "561.26"))
     press(open_editor(), keys, one_sided)
     [front] = pages_of(saved_print()) else panic("there's one page")
     expect front.count(" l S") == 2 and front.count("\n{crease} ") == 2
@@ -1209,13 +1210,13 @@ test "however it's stopped, and whatever became of design.json, a design is left
       }
     }
 
-    (left, before) = (read_file_bytes("mailer/design.json"), disk_changes())
+    (remains, before) = (read_file_bytes("mailer/design.json"), disk_changes())
     expect stop(editor, each(Stop.all)) is not none
     match fate {
       :untouched | :replaced(:valid) => expect disk_changes() == before
       :deleted | :folder_deleted => expect saved_design() == own and kept_copies().is_empty()
       :cut_short | :replaced(_) => {
-        expect saved_design() == own and left is some(contents) and kept_copies() == [contents]
+        expect saved_design() == own and remains is some(contents) and kept_copies() == [contents]
         expect screen(editor).contains("kept as design.other-1.json")
       }
       :unusable => {

@@ -34,14 +34,6 @@ pub fn AnyFold.fold(self) -> Fold {
   Fold { axis: @axis, at: length * @twelfths / 12 + @error, flap: @flap, way: @way }
 }
 
-// The keys for README.md's first mailer, with this address. They leave the address selected.
-pub fn mailer_keys(address: Str = "\{Title} \{Name}\n\{Flat}\n\{Street}\n\{Town}") -> Text {
-  (up, right, left, shift_right) = ("\x1b[A", "\x1b[C", "\x1b[D", "\x1b[1;2C")
-  folds = right.repeat(5) + "v" + left.repeat(10) + "vl\t{shift_right}\r"
-  inside = " oo{right.repeat(10)}c10% off\r tCall 555 0100\rem{up.repeat(4)}\r"
-  "{folds}fftSmile Dental\rzj a{address}\r{inside}\t\t"
-}
-
 // It has a blank row, blank cells, quoted ones, a short row, and a cell that looks like a field.
 pub const households = `
   Title,Name,Flat,Street,Town

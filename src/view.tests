@@ -3,18 +3,12 @@ import ./addresses { Listing }
 import ./design { Design }
 import ./geometry { Rect, Span }
 import ./items { Item }
-import ./samples { households, mailer_keys }
+import ./keystrokes {
+  down, escape, flagged_mailer_keys, left, letter_fold, mailer_keys, page_down, pasting, right,
+  shift_left, shift_right, up,
+}
+import ./samples { households }
 import ./scene { View }
-
-const up = "\x1b[A"
-const down = "\x1b[B"
-const right = "\x1b[C"
-const left = "\x1b[D"
-const escape = "\x1b"
-const shift_right = "\x1b[1;2C"
-
-// Adds a line at two thirds and then one at a third, and leaves the cursor on that one.
-const letter_fold = right.repeat(5) + "v" + left.repeat(10) + "v"
 
 fn render(edit session: ui.Session, edit app: App) -> tui.Frame {
   session.render((edit provider) => with ui.View = edit provider { show(edit app) })
@@ -170,7 +164,7 @@ test "text can be retyped, canceled or emptied" {
 }
 
 test "pasted text is tidied" {
-  expect items_after("t\x1b[200~\u{feff}cafe\u{301}\tau\rlait\x1b[201~\r")[0].text
+  expect items_after("t" + pasting("\u{feff}cafe\u{301}\tau\rlait") + "\r")[0].text
     == "café au\nlait"
 }
 
@@ -351,7 +345,7 @@ fn sidebar_lines(screen: Str) -> List<Text> {
 }
 
 test "however long the selected text is, the sidebar says all that it does without it" (words: u8) {
-  pasted = "\x1b[200~" + "word ".repeat(1 + Int(words)) + "\x1b[201~"
+  pasted = pasting("word ".repeat(1 + Int(words)))
   keys = letter_fold + down.repeat(8) + "c\r t" + pasted + "\re"
   unselected =
     sidebar_lines(screen_after(keys + right.repeat(30))).filter(line => not line.is_blank())
@@ -376,8 +370,6 @@ fn with_flags(count: Int) -> App {
 
   App(design)
 }
-
-const page_down = "\x1b[6~"
 
 test "every flag can be read before printing, even if there are more than fit" {
   count = each(1, 21, 22, 60)
@@ -451,12 +443,10 @@ test "a line that's less than 4 mm from the edge is flagged, and holds up a prin
 }
 
 test "the README's first mailer ends with no flags" {
-  folded = letter_fold + "l\t" + shift_right + "\r"
-  outside = "fftSmile Dental\rzj" + " aJo Smith\nHigh St\r"
-  inside = " oo" + right.repeat(10) + "c10% off\r" + " tCall 555 0100\re"
-  keys = folded + outside + inside
-  expect app_after(keys).leaflet.flags.map(flag => flag.problem) == [:behind_coupon]
-  expect warnings_after(keys + "m" + up.repeat(4) + "\r") == []
+  address = "Jo Smith\nHigh St"
+  flagged = app_after(flagged_mailer_keys(address))
+  expect flagged.leaflet.flags.map(flag => flag.problem) == [:behind_coupon]
+  expect warnings_after(mailer_keys(address)) == []
 }
 
 fn with_households(keys: Str) -> (App, Text) { typing(keys, Listing.of(households)) }
@@ -619,5 +609,5 @@ test "the report doesn't list a word that a flap covers" {
 }
 
 test "the report lists a word on a strip that a flap leaves bare" {
-  expect views_listed("{right}vl\x1b[1;2D\r{left}tSALE\r") == "Closed, front; Flat, front"
+  expect views_listed("{right}vl{shift_left}\r{left}tSALE\r") == "Closed, front; Flat, front"
 }

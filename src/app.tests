@@ -25,8 +25,7 @@ fn check_shows(model: Model, item: Item, sight: Sight) {
     })
   }
 
-  sights = model.sights(item.view, model.paper()).filter(each => each.side == item.side)
-  expect sights.sum(each => each.on_sheet().common(item.area).surface()) == item.area.surface()
+  expect model.surface_shown(item.view, item.side, item.area) == item.area.surface()
 }
 
 test "an item is placed and pasted where the cursor is, and all of it shows" (

@@ -1,29 +1,16 @@
 import random
 import ./folding { Fold }
 import ./geometry { Axis }
-import ./samples { horizontal, letter_fold, vertical }
+import ./samples { coupon_at, horizontal, item_at, letter_fold, vertical }
 import ./sheet { Sheet, Side }
 import ./slivers { Model, drawn_item, drawn_model, pick }
 
-const flat_back = View { stage: 0, is_turned: true }
-
 // The foot of the right panel, inside.
-const coupon = Item {
-  kind: :coupon,
-  side: :front,
-  area: Rect.at(1980, 1500, 990, 600),
-  view: View {},
-}
+const coupon = coupon_at(Rect.at(1980, 1500, 990, 600))
 
 fn phone_at(left: Int, top: Int) -> Item {
-  Item {
-    kind: :text,
-    text: "Call 555 0100",
-    side: :back,
-    area: Rect.at(left, top, 500, 100),
-    view: flat_back,
-    is_essential: true,
-  }
+  phone = item_at(Rect.at(left, top, 500, 100), "Call 555 0100", side: :back)
+  Item { ..phone, is_essential: true }
 }
 
 fn problems(items: [Item], folds: [Fold] = letter_fold()) -> List<(Size, Problem)> {
@@ -51,13 +38,7 @@ test "an essential item on the coupon's own side is flagged too, but the coupon 
 }
 
 test "an address has to be on the outside" {
-  address = Item {
-    kind: :address,
-    side: :back,
-    area: Rect.at(1050, 800, 850, 400),
-    view: flat_back,
-  }
-
+  address = item_at(Rect.at(1050, 800, 850, 400), kind: :address, side: :back)
   expect problems([address]) == []
   expect problems([Item { ..address, area: Rect.at(2050, 800, 850, 400) }]) == [(0, :not_outside)]
   expect problems([address], []) == []
@@ -105,13 +86,8 @@ test "a coupon in the middle of the sheet is flagged, and the worst flag comes f
   expect problems([island, phone_at(600, 600)]) == [(1, :behind_coupon), (0, :not_at_edge)]
 }
 
-fn shown_surface(model: Model, view: View, side: Side, area: Rect) -> Int {
-  sights = model.sights(view, model.paper()).filter(sight => sight.side == side)
-  sights.sum(sight => sight.on_sheet().common(area).surface())
-}
-
 fn is_in_sight(model: Model, view: View, item: Item, area: Rect) -> Bool {
-  shown_surface(model, view, item.side, area) == area.surface()
+  model.surface_shown(view, item.side, area) == area.surface()
 }
 
 // The item is nudged and may change its view, which is what changing the folds does to it.
@@ -133,7 +109,7 @@ test "an item is flagged just when a model of slivers hides it or cuts it" (seed
 // `part` is some of the item, all on one panel.
 fn is_met_upside_down(model: Model, item: Item, part: Rect) -> Bool {
   first_view = model.views().first_where(view => {
-    shown_surface(model, view, item.side, part) * 10 > part.surface()
+    model.surface_shown(view, item.side, part) * 10 > part.surface()
   }) else panic("the flat sheet shows everything")
 
   // The top of the sheet is above its foot, unless the paper hangs upside down.

@@ -1,6 +1,6 @@
 import random
 import ./inks { inks_of, scattered_items }
-import ./samples { horizontal, letter_fold, vertical }
+import ./samples { horizontal, item_at, letter_fold, vertical }
 import ./sheet { Sheet }
 import ./slivers { drawn_model }
 
@@ -22,24 +22,20 @@ test "each letter lies where a reader of the PDF puts its middle, to a tenth of 
   }
 }
 
-fn text_at(area: Rect, text: Str) -> Item {
-  Item { kind: :text, text, side: :front, area, view: View {} }
-}
-
 test "spaces aren't letters, and nor are lines that don't fit" {
-  item = text_at(Rect.at(500, 500, 500, 120), " \u{a0}\n\u{a0}\nThree")
+  item = item_at(Rect.at(500, 500, 500, 120), " \u{a0}\n\u{a0}\nThree")
   expect not Letters(item, Layout(Sheet {}, [])).has_any_in(item.area)
 }
 
 test "there's a window for each panel, and it stops at the cut" {
-  item = text_at(Rect.at(1500, 500, 1470, 200), "")
+  item = item_at(Rect.at(1500, 500, 1470, 200))
   expect windows_on(item, Layout(Sheet {}, letter_fold()), View {}).map(window => window.area)
     == [Rect.at(990, 0, 990, 2100), Rect.at(1980, 0, 970, 2100)]
 }
 
 test "a panel that shows as one rectangle is one window" {
   layout = Layout(Sheet {}, [vertical(500, :first, :under), horizontal(500, :first, :over)])
-  (item, view) = (text_at(Rect.at(600, 1500, 1000, 200), ""), View { stage: 2 })
+  (item, view) = (item_at(Rect.at(600, 1500, 1000, 200)), View { stage: 2 })
   expect layout.scene(view).patches.count(patch => patch.area.overlaps(item.area)) == 2
   expect windows_on(item, layout, view).map(window => window.area)
     == [Rect.at(500, 1000, 2470, 1100)]

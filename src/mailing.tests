@@ -2,14 +2,14 @@ import random
 import ./addresses { parse }
 import ./design { Design }
 import ./geometry { Rect }
-import ./items { Item, Kind }
+import ./items { Item }
 import ./report { mailing_warnings }
-import ./scene { View }
+import ./samples { item_at }
 import ./slivers { drawn_item, drawn_model, pick }
 
-fn item_at(top: Int, kind: Kind, text: Str) -> Item {
-  Item { kind, text, side: :front, area: Rect.at(500, top, 850, 400), view: View {} }
-}
+// Each is large enough for an address, and they don't overlap.
+const upper = Rect.at(500, 100, 850, 400)
+const lower = Rect.at(500, 600, 850, 400)
 
 fn mailing_of(items: [Item], contents: Str) -> Mailing {
   var design = Design()
@@ -20,7 +20,7 @@ fn mailing_of(items: [Item], contents: Str) -> Mailing {
 fn Mailing.rows(self, choice: Choice) -> List<Int> { @chosen(choice).map(each => each.row) }
 
 test "each flag is given once, with its rows, and a long list of rows comes last" {
-  items = [item_at(100, :address, `{Name}`), item_at(600, :text, `{Twon}`)]
+  items = [item_at(upper, `{Name}`, :address), item_at(lower, `{Twon}`)]
   mailing = mailing_of(items, "Name,Id\n,1\nAnn\n\n,2\nŁukasz\n,3")
   expect mailing_warnings(mailing) == [
     `Text "{Twon}" has a field that the list lacks. For everyone.`,
@@ -31,12 +31,12 @@ test "each flag is given once, with its rows, and a long list of rows comes last
 }
 
 test "two items with the same text each have their own flag" {
-  items = [item_at(100, :text, `{Name}`), item_at(600, :text, `{Name}`)]
+  items = [item_at(upper, `{Name}`), item_at(lower, `{Name}`)]
   expect mailing_warnings(mailing_of(items, "Name\nŁukasz\nAnn")).size == 2
 }
 
 test "a split is a flag for everyone, and names no rows" {
-  band = Item { ..item_at(0, :coupon, `{Name}`), area: Rect.at(0, 700, 2970, 600) }
+  band = item_at(Rect.at(0, 700, 2970, 600), `{Name}`, :coupon)
   mailing = mailing_of([band], "Name\nAnn\nAnn")
   expect mailing_warnings(mailing) == ["Tearing off the coupons splits the leaflet. For everyone."]
   expect not mailing.names_rows() and mailing.rows(:all_but_named_rows) == [2, 3]
@@ -44,7 +44,7 @@ test "a split is a flag for everyone, and names no rows" {
 
 test "a field that the list lacks doesn't count as using a column" {
   (text, expected) = each((`{name}`, true), (`{Twon}`, false), ("Name", false))
-  mailing = mailing_of([item_at(100, :coupon, text)], "Name,Id\n,1")
+  mailing = mailing_of([item_at(upper, text, :coupon)], "Name,Id\n,1")
   expect uses_column(mailing.leaflet.value, mailing.list.value) == expected
 }
 

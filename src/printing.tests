@@ -1,20 +1,14 @@
 import random
 import ./flags { flags_for }
 import ./geometry { Point, Pose, Track }
-import ./samples { horizontal, letter_fold }
+import ./samples { horizontal, item_at, letter_fold }
 import ./scene { View }
 import ./slivers { Model, drawn_item, drawn_model, pick }
 
 // This is 1 inch from the left of the front, and 1 inch down.
-const hello = Item {
-  kind: :text,
-  text: "Hello",
-  side: :front,
-  area: Rect.at(254, 254, 508, 254),
-  view: View {},
-}
+const hello = item_at(Rect.at(254, 254, 508, 254), "Hello")
 
-const hello_behind = Item { ..hello, side: :back, view: View { is_turned: true } }
+const hello_behind = item_at(hello.area, "Hello", side: :back)
 
 // Starts with both pages for these items, even if one is blank, since another sheet needs both.
 fn with_both_pages(items: [Item], layout: Layout) -> Text {

@@ -3,7 +3,7 @@ import ./addresses
 import ./design { Design }
 import ./inks { inks_of, scattered_items }
 import ./items { Kind }
-import ./samples { french_fold, letter_fold, parallel_fold, vertical }
+import ./samples { coupon_at, french_fold, item_at, letter_fold, parallel_fold, vertical }
 import ./slivers { Model, drawn_model, pick }
 
 fn leaflet_with(folds: [Fold], items: [Item] = []) -> Leaflet {
@@ -39,8 +39,6 @@ test "folds that don't work are warned of, once each" {
   expect warnings(leaflet_with(parallel_fold() + [vertical(743, :first, :over)]))
     == ["Fold 3 is too near an edge or another crease, so it isn't made."]
 }
-
-fn coupon_at(area: Rect) -> Item { Item { kind: :coupon, side: :front, area, view: View {} } }
 
 test "a split is flagged once, however many pieces there are" {
   bands = [400, 1200].map(top => coupon_at(Rect.at(0, top, 2970, 300)))
@@ -94,8 +92,7 @@ test "an item is listed in just the views that show one of its printed letters" 
       // One that prints no letters is listed where more than a tenth of its area shows.
       inks = inks_of(item, leaflet.layout)
       is_met = if inks.is_empty() {
-        facing = sights.filter(sight => sight.side == item.side)
-        facing.sum(sight => sight.on_sheet().common(item.area).surface()) * 10 > item.area.surface()
+        model.surface_shown(view, item.side, item.area) * 10 > item.area.surface()
       } else {
         inks.any(ink => sights.any(sight => ink.shows_in(sight, paper)))
       }
@@ -147,14 +144,7 @@ fn tucking_advice(lines: [Text]) -> List<Text> {
 // One item with this text, for the first recipient of a list with a Name and a blank Flat.
 fn addressed(kind: Kind, text: Str, name: Str = "Ann Lee") -> Leaflet {
   var design = Design()
-  design.add_item(Item {
-    kind,
-    text,
-    side: :front,
-    area: Rect.at(500, 500, 850, 400),
-    view: View {},
-  })
-
+  design.add_item(item_at(Rect.at(500, 500, 850, 400), text, kind))
   Leaflet(design, addresses.parse("Name,Flat,Imię\n\"{name}\",,Jo").recipients[0])
 }
 

@@ -1,7 +1,10 @@
-// Well-known ways to fold a sheet of A4 landscape, random ones, and a list of recipients, for the
-// tests to share.
+// Well-known ways to fold a sheet of A4 landscape, random ones, items and a list of recipients, for
+// the tests to share.
 import ./folding { Flap, Fold, Way }
-import ./geometry { Axis }
+import ./geometry { Axis, Rect }
+import ./items { Item, Kind }
+import ./scene { View }
+import ./sheet { Side }
 
 pub fn vertical(at: Int, flap: Flap, way: Way) -> Fold { Fold { axis: :x, at, flap, way } }
 
@@ -33,6 +36,13 @@ pub fn AnyFold.fold(self) -> Fold {
   length = if @axis is :x { 2970 } else { 2100 }
   Fold { axis: @axis, at: length * @twelfths / 12 + @error, flap: @flap, way: @way }
 }
+
+// An item that was placed on this side of the flat sheet.
+pub fn item_at(area: Rect, text: Str = "", kind: Kind = :text, side: Side = :front) -> Item {
+  Item { kind, text, side, area, view: View { is_turned: side is :back } }
+}
+
+pub fn coupon_at(area: Rect, side: Side = :front) -> Item { item_at(area, "", :coupon, side) }
 
 // It has a blank row, blank cells, quoted ones, a short row, and a cell that looks like a field.
 pub const households = `

@@ -200,6 +200,12 @@ pub fn Model.sights(self, view: View, paper: Rect) -> List<Sight> {
   }))
 }
 
+// Returns how much shows in the view of this area on one side of the sheet.
+pub fn Model.surface_shown(self, view: View, side: Side, area: Rect) -> Int {
+  facing = @sights(view, @paper()).filter(sight => sight.side == side)
+  facing.sum(sight => sight.on_sheet().common(area).surface())
+}
+
 // Returns how much has to come off each edge or crease that's in the way of a fold. It's found by
 // making the fold anyway, and looking at what's caught between the two sides of each new crease.
 pub fn Model.overruns(self) -> Map<(Axis, Int), Int> {

@@ -1,28 +1,24 @@
 import random { Rng }
-import ./scene { View }
+import ./samples { coupon_at }
 import ./sheet { Side }
 
 const a4 = Rect.at(0, 0, 2970, 2100)
 
-fn coupon(side: Side, area: Rect) -> Item {
-  Item { kind: :coupon, side, area, view: View { is_turned: side is :back } }
-}
-
 test "two coupons across the foot leave one piece, unless there's a strip between them" {
-  foot = coupon(:front, Rect.at(0, 1500, 2970, 600))
-  expect not is_split(a4, [foot, coupon(:front, Rect.at(0, 900, 2970, 600))])
-  expect is_split(a4, [foot, coupon(:front, Rect.at(0, 890, 2970, 600))])
+  foot = coupon_at(Rect.at(0, 1500, 2970, 600))
+  expect not is_split(a4, [foot, coupon_at(Rect.at(0, 900, 2970, 600))])
+  expect is_split(a4, [foot, coupon_at(Rect.at(0, 890, 2970, 600))])
 }
 
 test "pieces that meet only at a corner are separate, whichever sides the coupons are on" {
-  left = coupon(:front, Rect.at(0, 400, 1500, 600))
-  expect is_split(a4, [left, coupon(:back, Rect.at(1500, 1000, 1470, 600))])
-  expect not is_split(a4, [left, coupon(:back, Rect.at(1500, 1010, 1470, 600))])
+  left = coupon_at(Rect.at(0, 400, 1500, 600))
+  expect is_split(a4, [left, coupon_at(Rect.at(1500, 1000, 1470, 600), :back)])
+  expect not is_split(a4, [left, coupon_at(Rect.at(1500, 1010, 1470, 600), :back)])
 }
 
 test "it isn't split if no paper remains, or if none is torn off" {
-  expect not is_split(a4, [coupon(:front, a4)]) and not is_split(a4, [])
-  expect not is_split(a4, [Item { ..coupon(:front, Rect.at(0, 900, 2970, 600)), kind: :address }])
+  expect not is_split(a4, [coupon_at(a4)]) and not is_split(a4, [])
+  expect not is_split(a4, [Item { ..coupon_at(Rect.at(0, 900, 2970, 600)), kind: :address }])
 }
 
 // Counts the pieces by filling them one square at a time.
@@ -59,7 +55,8 @@ test "it's split just when filling its squares finds more than one piece" (seed:
   var rng = random.new(seed), items = List<Item>()
   paper = Rect.at(rng.below(2), rng.below(2), 5 + rng.below(2), 5 + rng.below(2))
   for _ in 0..12 {
-    item = coupon(if rng.chance(0.5) { :front } else { :back }, drawn_area(edit rng))
+    side: Side = if rng.chance(0.5) { :front } else { :back }
+    item = coupon_at(drawn_area(edit rng), side)
     items.push(if rng.chance(0.8) { item } else { Item { ..item, kind: :text } })
     expect is_split(paper, items) == (piece_count(paper, items) > 1)
   }

@@ -1,35 +1,31 @@
-import ./scene { View }
-
-fn text_item(text: Str, width: Int, height: Int) -> Item {
-  Item { kind: :text, text, side: :front, area: Rect.at(0, 0, width, height), view: View {} }
-}
+import ./samples { item_at }
 
 fn lines_of(item: Item) -> List<Text> { typeset(item).lines.map(line => copy line.text) }
 
 test "text breaks at spaces and keeps its own line breaks" {
-  item = text_item("Gentle care for all the family\n\nCall us", 320, 400)
+  item = item_at(Rect.at(0, 0, 320, 400), "Gentle care for all the family\n\nCall us")
   expect lines_of(item) == ["Gentle care for", "all the family", "", "Call us"]
   expect typeset(item).is_complete
 }
 
 test "a word that's longer than a line is split" {
-  expect lines_of(text_item("a 0123456789", 130, 400)) == ["a", "01234", "56789"]
+  expect lines_of(item_at(Rect.at(0, 0, 130, 400), "a 0123456789")) == ["a", "01234", "56789"]
 }
 
 test "lines that don't fit are left out, and the height that they need is known" {
-  item = text_item("one\ntwo\nthree", 500, 120)
+  item = item_at(Rect.at(0, 0, 500, 120), "one\ntwo\nthree")
   expect lines_of(item) == ["one", "two"] and not typeset(item).is_complete
-  expect typeset(text_item(item.text, 500, typeset(item).full_height)).is_complete
+  expect typeset(item_at(Rect.at(0, 0, 500, typeset(item).full_height), item.text)).is_complete
 }
 
 test "an item that's narrower than a letter prints nothing" {
-  expect lines_of(text_item("W", 30, 400)) == []
-    and not typeset(text_item("W", 30, 400)).is_complete
-  expect typeset(text_item("", 1, 1)).is_complete
+  item = item_at(Rect.at(0, 0, 30, 400), "W")
+  expect lines_of(item) == [] and not typeset(item).is_complete
+  expect typeset(item_at(Rect.at(0, 0, 1, 1), "")).is_complete
 }
 
 test "centered text has equal margins" {
-  box = typeset(Item { ..text_item("00", 500, 100), is_centered: true }).lines[0].box
+  box = typeset(Item { ..item_at(Rect.at(0, 0, 500, 100), "00"), is_centered: true }).lines[0].box
   expect box.x.start == 228 and box.x.end == 272
 }
 

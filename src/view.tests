@@ -7,7 +7,7 @@ import ./keystrokes {
   down, escape, flagged_mailer_keys, left, letter_fold, mailer_keys, page_down, pasting, right,
   shift_left, shift_right, up,
 }
-import ./samples { households }
+import ./samples { coupon_at, households, item_at }
 import ./scene { View }
 
 fn render(edit session: ui.Session, edit app: App) -> tui.Frame {
@@ -356,16 +356,10 @@ test "however long the selected text is, the sidebar says all that it does witho
 // Each of these numbered items is essential, and behind the same coupon.
 fn with_flags(count: Int) -> App {
   var design = Design()
-  design.add_item(Item { kind: :coupon, side: :front, area: design.sheet.area(), view: View {} })
+  design.add_item(coupon_at(design.sheet.area()))
   for number in 0..count {
-    design.add_item(Item {
-      kind: :text,
-      text: "Phone {number}",
-      side: :back,
-      area: Rect.at(number / 20 * 500, number % 20 * 100, 500, 100),
-      view: View { is_turned: true },
-      is_essential: true,
-    })
+    area = Rect.at(number / 20 * 500, number % 20 * 100, 500, 100)
+    design.add_item(Item { ..item_at(area, "Phone {number}", side: :back), is_essential: true })
   }
 
   App(design)

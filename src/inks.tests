@@ -6,6 +6,7 @@ import ./font
 import ./geometry { Axis, Point, Rect, Span }
 import ./items { Item, Kind, Lettering }
 import ./layout { Layout }
+import ./pdf_reader { pages_of }
 import ./printing
 import ./sheet { Side }
 import ./slivers { Model, Sight, pick }
@@ -20,52 +21,28 @@ pub fn Ink.shows_in(self, sight: Sight, paper: Rect) -> Bool {
 
 // Spaces are left out.
 pub fn inks_of(item: Item, layout: Layout) -> List<Ink> {
-  sheet = layout.panels.sheet
+  [page] = pages_of(printing.pdf([item], layout).contents) else panic("one item has one page")
   var inks = List<Ink>()
-  for command in printing.pdf([item], layout).contents.lines() {
-    (setup, some(rest)) = command.cut_text(" Tm (") else continue
-    [_, name, size, _, across, _, _, _, x, y] = setup.words().list() else panic("{setup} is odd")
-    (points, is_upside_down) = (size.to_int() else panic("{size} isn't a size"), across == "-1")
-
+  for line in page.lines() {
     // A line is 1.25 times as tall as its letters, and stands 0.95 of their size below its top.
+    points = line.points
     above = (950 * points * 254).ceil_div(72_000) - (1250 * points * 254).ceil_div(72_000) / 2
-    down = moved(sheet.length(:y) - tenths(y), -above, is_upside_down)
 
     var used = 0
-    for char in unescaped(rest.trim_suffix(") Tj ET")) {
-      width = advance(char, name == "/Bold")
-      right = moved(tenths(x), (2 * used + width) * points * 254 / 144_000, is_upside_down)
+    for char in line.text.chars {
+      width = advance(char, line.is_bold)
+      along = (2 * used + width) * points * 254 / 144_000
       used += width
       if char is ' ' | '\u{a0}' { continue }
 
-      place = Point {
-        x: if item.side is :front { right } else { sheet.length(:x) - 1 - right },
-        y: down,
-      }
-
-      inks.push(Ink { char, side: item.side, place, is_upside_down })
+      // A point stands for the speck that's after it and below it, as the line is read.
+      speck = page.speck(item.side, line, along, above - 1)
+      place = Point { x: speck.x.start, y: speck.y.start }
+      inks.push(Ink { char, side: item.side, place, is_upside_down: line.is_upside_down })
     }
   }
 
   inks
-}
-
-// Returns the sliver that starts `by` after `from`, in the direction that the text is read.
-fn moved(from: Int, by: Int, is_upside_down: Bool) -> Int {
-  if is_upside_down { from - by - 1 } else { from + by }
-}
-
-fn tenths(word: Str) -> Int {
-  in_points = word.to_float() else panic("{word} isn't a number")
-  (in_points / 72.0 * 254.0).round().to_int() else panic("{word} is too large")
-}
-
-fn unescaped(text: Str) -> List<Char> {
-  (plain, some(rest)) = text.cut('\\') else return text.char_list()
-  code = rest[..3].parse_digits(8) else panic("{rest} has no code")
-  char = "\u{a0}’•½©é".char_list().first_where(each => font.code_for(each) == u8.of(code))
-    else panic("no test uses the code {code}")
-  plain.char_list() + [char] + unescaped(rest[3..])
 }
 
 // The typesetter's widths are only exact for ASCII.

@@ -8,6 +8,7 @@ import server/scenarios {
 }
 import ./items { Item }
 import ./keystrokes { escape, left, mailer_keys, pasting, right, up }
+import ./pdf_reader { Page, pages_of, texts_of }
 import ./samples { households }
 
 fn screen(editor: HostProcess) -> Text {
@@ -642,11 +643,7 @@ test "L reads the list again, and goes back to the first recipient" with scenari
 
 fn saved_mailing() -> Text? { read_file("mailer/mailing.pdf") }
 
-fn pages_of(pdf: Str) -> List<Text> {
-  pdf.split_text(">>\nstream\n").list()[1..].map(rest => copy rest.cut_text("endstream").0)
-}
-
-fn mailing_pages() -> List<Text> { pages_of(saved_mailing() else panic("there's no mailing")) }
+fn mailing_pages() -> List<Page> { pages_of(saved_mailing() else panic("there's no mailing")) }
 
 // Esc by itself is only told from the start of another key after a pause.
 fn press_escape(editor: HostProcess) { press(editor, escape, "? help") }
@@ -662,13 +659,14 @@ test "P saves two pages for each recipient, just as p would print them" with sce
     press(editor, "oo {up}{left.repeat(30)}tDear \{name},\rP", "Dear Ann Lee,")
     _ = tasks.sleep(1s)
     pages = mailing_pages()
-    expect pages[0].contains("(Dear Ann Lee,)") and pages.size == 6
+    expect pages[0].texts().has("Dear Ann Lee,") and pages.size == 6
     expect saved_design().contains(`Dear {name},`) and not saved_design().contains("Ann")
 
     for position, name in ["Ann", "Bob", `{Town}`] {
       press(editor, "p", "Saved print.pdf")
       expect pages_of(saved_print()) == pages[2 * position..2 * position + 2]
-      expect pages.count(page => page.contains(name)) == 2 and saved_print().count(name) == 2
+      expect pages.count(page => page.commands.contains(name)) == 2
+        and saved_print().count(name) == 2
       press(editor, ">", "Recipient {(position + 1) % 3 + 1}")
     }
 
@@ -692,7 +690,8 @@ test "a dialog gives the flagged rows, and what's saved is what was checked" wit
 
     press(editor, "P", "s leave out the rows")
     press(editor, "s", "3 saved, 2 left out")
-    expect mailing_pages().size == 6 and not mailing_pages().any(page => page.contains("Nowak"))
+    expect mailing_pages().size == 6
+      and not mailing_pages().any(page => page.commands.contains("Nowak"))
 
     press(editor, "P", "despite 2 flags")
     if each(false, true) {
@@ -702,7 +701,7 @@ test "a dialog gives the flagged rows, and what's saved is what was checked" wit
     }
 
     press(editor, "y", "5 saved, 0 left out")
-    expect mailing_pages().size == 10 and mailing_pages()[7].contains("(?ukasz Nowak)")
+    expect mailing_pages().size == 10 and mailing_pages()[7].texts().has("?ukasz Nowak")
     press(editor, "<", "85 × 40 mm")
   })
 }
@@ -762,8 +761,9 @@ test "a field on a cover that folds down prints upside down for everybody" with 
     expect mailing_pages().size == 3
     for position, name in ["Ann Lee", `Bob "Sam" Roe`, `{Town}`] {
       press(editor, "", "For {name}")
-      back = mailing_pages()[position]
-      expect back.contains("Tf -1 0 0 -1 ") and back.contains("(For {name})")
+      expect mailing_pages()[position].lines() is [line]
+        and line.is_upside_down
+        and line.text == "For {name}"
       editor.type_text(">")
     }
   })
@@ -831,7 +831,7 @@ test "whichever step fails, a mailing that isn't saved leaves the earlier one" w
         expect screen(editor).contains("The new mailing.pdf is in place, but the disk then failed.")
       }
 
-      expect mailing_pages()[0].contains("(Cy Day)")
+      expect mailing_pages()[0].texts() == ["Cy Day"]
     }
   })
 }
@@ -862,20 +862,13 @@ const one_sided = "Saved print.pdf. Print it at actual size, one-sided."
 
 const two_sided = "Saved print.pdf. Print it at actual size, two-sided, flipped on the short edge."
 
-// Returns the lines of text on each page.
-fn texts_of(pdf: Str) -> List<Text> {
-  pages_of(pdf).map(page => {
-    page.lines().filter_map(line => copy (try line.cut('(').1).cut(')').0).join("/")
-  })
-}
-
 fn mailing_texts() -> List<Text> { texts_of(saved_mailing() else panic("there's no mailing")) }
 
 test "a card that's folded in four prints just its back" with scenarios {
   scenarios.run(main, autostart: false, () => {
     editor = open_editor()
     press(editor, "hvfftHappy birthday\rotFrom us all\rp", one_sided)
-    expect pages_of(saved_print()).map(page => page.lines().map(line => copy line)) == [
+    expect pages_of(saved_print()).map(page => page.commands.lines().map(line => copy line)) == [
       [
         "0.6 G 0.3 w",
         "420.94 572.60 m 420.94 595.28 l S",
@@ -885,7 +878,6 @@ test "a card that's folded in four prints just its back" with scenarios {
         "0 G 0.8 w [4 3] 0 d",
         "BT /Regular 11 Tf 1 0 0 1 437.95 270.14 Tm (Happy birthday) Tj ET",
         "BT /Regular 11 Tf -1 0 0 -1 403.94 325.13 Tm (From us all) Tj ET",
-        "",
       ],
     ]
   })
@@ -913,7 +905,7 @@ test "if both sides are blank, the front is kept with its crease marks" with sce
     (keys, crease) = each(("vp", "420.94"), (right.repeat(5) + "vp", "561.26"))
     press(open_editor(), keys, one_sided)
     [front] = pages_of(saved_print()) else panic("there's one page")
-    expect front.count(" l S") == 2 and front.count("\n{crease} ") == 2
+    expect front.marks(:front).size == 2 and front.commands.count("\n{crease} ") == 2
   })
 }
 
@@ -935,7 +927,7 @@ test "a mailing with blank fronts has just each recipient's back" with scenarios
   scenarios.run(main, autostart: false, () => {
     press(open_with_list(no_notes), "hftFor \{Name}\rP", three_one_sided)
     expect mailing_texts() == for_each_name
-    expect mailing_pages().all(page => page.contains("Tf -1 0 0 -1 "))
+    expect mailing_pages().all(page => page.lines()[0].is_upside_down)
   })
 }
 

@@ -1,6 +1,7 @@
 import random
 import ./flags { flags_for }
 import ./geometry { Point, Pose, Track }
+import ./pdf_reader { Page, TextLine, duplex_of, pages_of }
 import ./samples { horizontal, item_at, letter_fold }
 import ./scene { View }
 import ./slivers { Model, drawn_item, drawn_model, pick }
@@ -10,9 +11,10 @@ const hello = item_at(Rect.at(254, 254, 508, 254), "Hello")
 
 const hello_behind = item_at(hello.area, "Hello", side: :back)
 
-// Starts with both pages for these items, even if one is blank, since another sheet needs both.
-fn with_both_pages(items: [Item], layout: Layout) -> Text {
-  pdf_of_sheets([copy items, [hello, hello_behind]], layout).contents
+// Returns this side's page even if it's blank, by printing another sheet that needs both.
+fn printed_page(side: Side, items: [Item], layout: Layout) -> Page {
+  pages = pages_of(pdf_of_sheets([copy items, [hello, hello_behind]], layout).contents)
+  pages[if side is :front { 0 } else { 1 }]
 }
 
 test "text prints on its own side only" {
@@ -81,91 +83,36 @@ test "the file's table points at its objects" (text: Text) {
   }
 }
 
-// One page of a print, read back from the file. Its size is in tenths of a millimetre.
-data Page { side: Side, width: Int, height: Int, commands: List<List<Text>> }
-
-// Returns the words between `after` and `until`, in the object with this number.
-fn entry(written: Str, number: Str, after: Str, until: Str) -> Text {
-  object = written.cut_text("\n{number} 0 obj\n").1 else panic("there's no object {number}")
-  rest = object.cut_text("\nendobj").0.cut_text(after).1 else panic("{number} has no {after}")
-  rest.cut_text(until).0
-}
-
-// The file has to be two-sided.
-fn read_page(written: Str, side: Side, sheet: Int = 0) -> Page {
-  read_page_at(written, 2 * sheet + if side is :front { 0 } else { 1 }, side)
-}
-
-fn read_page_at(written: Str, position: Int, side: Side) -> Page {
-  number = entry(written, "2", "/Kids [", "]").words().list()[3 * position]
-  size = entry(written, number, "/MediaBox [0 0 ", "]").words().list()
-  contents = entry(written, entry(written, number, "/Contents ", " "), "stream\n", "endstream")
-  commands = contents.lines().map(line => line.words().map(word => copy word))
-  Page { side, width: tenths(size[0]), height: tenths(size[1]), commands }
-}
-
-fn tenths(word: Str) -> Int {
-  in_points = word.to_float() else panic("{word} isn't a number")
-  (in_points / 72.0 * 254.0).round().to_int() else panic("{word} is too large")
-}
-
-// Returns the paper between two points of the page, once the sheet is flipped from left to right.
-fn Page.paper(self, one: Point, other: Point) -> Rect {
-  (left, right) = (min(one.x, other.x), max(one.x, other.x))
-  Rect {
-    x: if @side is :front {
-      Span { start: left, end: right }
-    } else {
-      Span { start: @width - right, end: @width - left }
-    },
-    y: Span { start: @height - max(one.y, other.y), end: @height - min(one.y, other.y) },
-  }
-}
-
-fn point(x: Str, y: Str) -> Point { Point { x: tenths(x), y: tenths(y) } }
-
-// Returns the paper that's `step` further along a line of text, and `step` above its baseline.
-fn Page.ink(self, command: [Text], step: Int) -> Rect {
-  [_, _, _, "Tf", a, b, c, d, x, y, "Tm", ..] = command else panic("{command} isn't text")
-  matrix = [a, b, c, d].map(word => word.to_int() else panic("{word} isn't whole"))
-  expect matrix[1] == 0 and matrix[2] == 0
-  start = point(x, y)
-  @paper(
-    Point { x: start.x + matrix[0] * step, y: start.y + matrix[3] * step },
-    Point { x: start.x + matrix[0] * (step + 1), y: start.y + matrix[3] * (step + 1) },
-  )
-}
-
 test "folded by a model of slivers, the print reads upright where each item was placed" (
   seed: u64,
 ) {
   var rng = random.new(seed)
   model = drawn_model(edit rng)
   items = ["a\nbb", "c\nd\ne", "fff"].filter_map(text => drawn_item(edit rng, model, text, 0))
-  written = with_both_pages(items, Layout(model.sheet, model.folds))
+  layout = Layout(model.sheet, model.folds)
   for side in Side.all {
-    read_back = read_page(written, side)
+    read_back = printed_page(side, items, layout)
     expect (read_back.width, read_back.height) == (model.sheet.length(:x), model.sheet.length(:y))
 
-    commands = read_back.commands.filter(command => command.has("Tj"))
+    printed = read_back.lines()
     var done = 0
     for item in items.filter(each => each.side == side) {
       shown = model.seen(item.view, item.area)
       for line in typeset(item).lines {
-        command = commands[done]
+        found = printed[done]
         done += 1
-        expect command[11] == "({line.text})" and command[2] == "{item.lettering.points}"
+        expect found.text == line.text and found.points == item.lettering.points
 
         // The line starts at the left of its box, stands in the box's lower half, and runs right.
-        start = model.seen(item.view, read_back.ink(command, 0))
+        start = model.seen(item.view, read_back.speck(side, found, 0, 0))
         expect start.x.start == shown.x.start + line.box.x.start
         expect line.box.y.middle() < start.y.end - shown.y.start < line.box.y.end
-        expect model.seen(item.view, read_back.ink(command, 5))
+        expect model.seen(item.view, read_back.speck(side, found, 5, 5))
           == Rect.at(start.x.start + 5, start.y.start - 5, 1, 1)
       }
     }
 
-    expect done == commands.size
+    expect done == printed.size
   }
 }
 
@@ -175,22 +122,11 @@ test "both pages mark the model's creases and cuts, and a coupon's border is on 
   var rng = random.new(seed)
   model = drawn_model(edit rng)
   items = ["", "", ""].filter_map(text => drawn_item(edit rng, model, text, 0))
-  written = with_both_pages(items, Layout(model.sheet, model.folds))
+  layout = Layout(model.sheet, model.folds)
   for side in Side.all {
-    read_back = read_page(written, side)
-    var lines = List<Rect>(), borders = List<Rect>()
-    for command in read_back.commands {
-      if command is [x, y, "m", to_x, to_y, "l", "S"] {
-        lines.push(read_back.paper(point(x, y), point(to_x, to_y)))
-      } else if command is [x, y, width, height, "re", "S"] {
-        corner = point(x, y)
-        far_corner = Point { x: corner.x + tenths(width), y: corner.y + tenths(height) }
-        borders.push(read_back.paper(corner, far_corner))
-      }
-    }
-
-    expect lines == marks(model, :x) + marks(model, :y)
-    expect borders
+    read_back = printed_page(side, items, layout)
+    expect read_back.marks(side) == marks(model, :x) + marks(model, :y)
+    expect read_back.borders(side)
       == items.filter(item => item.kind is :coupon and item.side == side).map(item => item.area)
   }
 }
@@ -212,17 +148,11 @@ fn marks(model: Model, axis: Axis) -> List<Rect> {
 
 // Returns the paper that a line of text takes up. Each digit is 0.556 of the font's size wide, and
 // a line reaches 0.95 of that size above its baseline and is 1.25 of it high.
-fn Page.digits_area(self, command: [Text]) -> Rect {
-  size = command[2].to_int() else panic("{command} has no size")
-  [width, ascent, height] = [556 * (command[11].size - 2), 950, 1250].map(
-    thousandths => (thousandths * size * 254).ceil_div(72_000)
+fn digits_area(read_back: Page, side: Side, line: TextLine) -> Rect {
+  [width, ascent, height] = [556 * line.text.size, 950, 1250].map(
+    thousandths => (thousandths * line.points * 254).ceil_div(72_000)
   ) else panic("there are three lengths")
-  way = command[4].to_int() else panic("{command} has no direction")
-  start = point(command[8], command[9])
-  @paper(
-    Point { x: start.x, y: start.y + way * ascent },
-    Point { x: start.x + way * width, y: start.y + way * (ascent - height) },
-  )
+  read_back.paper(side, line.point_at(0, ascent), line.point_at(width, ascent - height))
 }
 
 test "text is flagged just when the PDF has some of it within 4 mm of an edge" (seed: u64) {
@@ -239,25 +169,21 @@ test "text is flagged just when the PDF has some of it within 4 mm of an edge" (
     item.area = Pose { x: Track { offset: shift.x }, y: Track { offset: shift.y } }.apply(item.area)
       .fitted(room)
 
-    read_back = read_page(with_both_pages([item], layout), item.side)
-    is_in_margin = read_back.commands
-      .filter(command => command.has("Tj") and not command.has("()"))
-      .any(command => {
-        area = read_back.digits_area(command)
-        min(area.x.start, area.y.start) < 40
-          or min(read_back.width - area.x.end, read_back.height - area.y.end) < 40
-      })
+    read_back = printed_page(item.side, [item], layout)
+    is_in_margin = read_back.lines().filter(line => not line.text.is_empty()).any(line => {
+      area = digits_area(read_back, item.side, line)
+      min(area.x.start, area.y.start) < 40
+        or min(read_back.width - area.x.end, read_back.height - area.y.end) < 40
+    })
 
     expect flags_for([item], layout).any(flag => flag.problem is :near_edge) == is_in_margin
   }
 }
 
-// Whether it has a border, or a line with anything but spaces. `\240` is a no-break space.
-fn Page.has_something(self) -> Bool {
-  @commands.any(command => {
-    command.has("re")
-      or (command.has("Tj") and command[11..].join("").replace(`\240`, "") != "()TjET")
-  })
+// Whether it has a border, or a line with anything but spaces.
+fn has_something(read_back: Page) -> Bool {
+  not read_back.borders(:front).is_empty()
+    or read_back.texts().any(text => text.chars.any(char => char is not ' ' | '\u{a0}'))
 }
 
 test "each sheet of many has its own pages, and only loses a blank one if they all can" (
@@ -274,20 +200,17 @@ test "each sheet of many has its own pages, and only loses a blank one if they a
   })
 
   // What's blank is judged from the pages themselves.
-  whole = sheets.map(items => Side.all.map(side => read_page(with_both_pages(items, layout), side)))
-  needs_two = whole.any(pages => pages.all(each => each.has_something()))
+  whole = sheets.map(items => Side.all.map(side => printed_page(side, items, layout)))
+  needs_two = whole.any(pages => pages.all(each => has_something(each)))
   expected = whole.flat_map(pages => {
     if needs_two { return copy pages }
-    [pages.first_where(each => each.has_something()) else pages[0]]
+    [pages.first_where(each => has_something(each)) else pages[0]]
   })
 
   Pdf { contents: written, is_two_sided } = pdf_of_sheets(sheets, layout)
-  expect is_two_sided == needs_two and written.contains("/Duplex /Simplex ") == not needs_two
-  expect entry(written, "2", "/Count ", " ") == "{expected.size}"
-  expect entry(written, "2", "/Kids [", "]").count("R") == expected.size
-  for position, kept in expected { expect read_page_at(written, position, kept.side) == kept }
-
-  last = "{2 + expected.size}"
-  expect entry(written, entry(written, last, "/Regular ", " "), "/BaseFont ", " ") == "/Helvetica"
-  expect entry(written, entry(written, last, "/Bold ", " "), "/BaseFont ", " ") == "/Helvetica-Bold"
+  expect is_two_sided == needs_two and (duplex_of(written) == "Simplex") == not needs_two
+  expect pages_of(written) == expected
+  expect expected.all(
+    each => each.regular_font == "Helvetica" and each.bold_font == "Helvetica-Bold"
+  )
 }

@@ -17,6 +17,18 @@ import termios
 import time
 
 UP, DOWN, RIGHT, LEFT = "\x1b[A", "\x1b[B", "\x1b[C", "\x1b[D"
+SHIFT_RIGHT = "\x1b[1;2C"
+
+# A line at two thirds and then one at a third.
+LETTER_FOLD = RIGHT * 5 + "v" + LEFT * 10 + "v"
+
+# The flap's line is then moved by 1 mm, so that nothing needs trimming.
+TUCKED_LETTER_FOLD = LETTER_FOLD + "l\t" + SHIFT_RIGHT + "\r"
+
+ADDRESS_FIELDS = "{Title} {Name}\n{Flat}\n{Street}\n{Town}"
+
+# Places a text that fills a panel, by pasting it.
+LONG_LETTER = "t\x1b[200~Dear {Name},\n" + "We’re open on Saturdays – and there’s a café next door. " * 16 + "\x1b[201~\r"
 
 
 def run(folder, steps):
@@ -46,13 +58,19 @@ def run(folder, steps):
         child.kill()
 
 
+def pages_of(pdf):
+    """Returns the commands that draw each page."""
+    streams = re.findall(r"/Length (\d+) >>\nstream\n(.*?)\nendstream", pdf, re.S)
+    assert all(int(length) == len(body) for length, body in streams)
+    return [body for _, body in streams]
+
+
 def printed(folder):
     """Maps each line of text to its page, its start in mm from the top left, and its direction."""
     pdf = open(f"{folder}/print.pdf").read()
     height = float(re.search(r"MediaBox \[0 0 \S+ (\S+)\]", pdf)[1])
     lines = {}
-    for page, (length, body) in enumerate(re.findall(r"/Length (\d+) >>\nstream\n(.*?)\nendstream", pdf, re.S)):
-        assert int(length) == len(body)
+    for page, body in enumerate(pages_of(pdf)):
         for across, up, x, y, text in re.findall(r"Tf (\S+) 0 0 (\S+) (\S+) (\S+) Tm \((.*)\) Tj", body):
             assert across == up, "the text is mirrored"
             lines[text] = (page + 1, float(x) * 25.4 / 72, (height - float(y)) * 25.4 / 72, int(up))
@@ -61,8 +79,7 @@ def printed(folder):
 
 def letter_fold():
     """Printers' templates have the flap, the back and the cover in that order on the outside."""
-    folds = RIGHT * 5 + "v" + LEFT * 10 + "v"
-    run("letter", [(folds + "fftcover\r aaddress\r o" + RIGHT * 20 + "tflap\ro" + LEFT * 30 + "tinside\rp", "Saved print.pdf")])
+    run("letter", [(LETTER_FOLD + "fftcover\r aaddress\r o" + RIGHT * 20 + "tflap\ro" + LEFT * 30 + "tinside\rp", "Saved print.pdf")])
     thirds = {text: (page, int(x // 99), up) for text, (page, x, _, up) in printed("letter").items()}
     assert thirds == {"flap": (2, 0, 1), "address": (2, 1, 1), "cover": (2, 2, 1), "inside": (1, 0, 1)}, thirds
 
@@ -85,9 +102,8 @@ def greetings_card():
 def first_mailer():
     """README.md's mailer has something on both sides, so its print and its mailing never vary."""
     def keys(address):
-        folds = RIGHT * 5 + "v" + LEFT * 10 + "vl\t\x1b[1;2C\r"
         inside = " oo" + RIGHT * 10 + "c10% off\r tCall 555 0100\rem" + UP * 4 + "\r"
-        return folds + "fftSmile Dental\rzj a" + address + "\r" + inside
+        return TUCKED_LETTER_FOLD + "fftSmile Dental\rzj a" + address + "\r" + inside
 
     def digest(path):
         return hashlib.sha256(open(path, "rb").read()).hexdigest()
@@ -99,7 +115,7 @@ def first_mailer():
     with open("whole/addresses.csv", "w") as file:
         file.write("Title,Name,Flat,Street,Town\nMs,Ann Lee,,12 High Street,Leeds\n")
         file.write(',Bob Roe,"Flat 2, rear",3 Mill Lane,York\n')
-    run("whole", [(keys("{Title} {Name}\n{Flat}\n{Street}\n{Town}") + "P", "Flip it on the short edge.")])
+    run("whole", [(keys(ADDRESS_FIELDS) + "P", "Flip it on the short edge.")])
     assert digest("whole/mailing.pdf") == "1a91ad80832e909e40b4bab899ae62d9c2ea4e6001917a7eb1453db1fc31b424"
 
 
@@ -216,12 +232,9 @@ def longest_list():
         rows = [["Ms", f"Zoë Lee {number}", "", f"{number} High Street", "Leeds"] for number in range(5000)]
         csv.writer(file).writerows([["Title", "Name", "Flat", "Street", "Town"]] + rows)
 
-    words = "We’re open on Saturdays – and there’s a café next door. " * 16
-    letter = "t\x1b[200~Dear {Name},\n" + words + "\x1b[201~\r"
-    folds = RIGHT * 5 + "v" + LEFT * 10 + "vl\t\x1b[1;2C\r"
-    outside = "fftSmile Dental\rzj a{Title} {Name}\n{Flat}\n{Street}\n{Town}\r"
-    inside = " oo" + LEFT * 30 + (UP * 30 + letter + RIGHT * 10) * 3
-    run("mailing", [(folds + outside + inside + DOWN * 30 + "c10% off\r<", "Recipient 5000 of 5000, row 5001")])
+    outside = "fftSmile Dental\rzj a" + ADDRESS_FIELDS + "\r"
+    inside = " oo" + LEFT * 30 + (UP * 30 + LONG_LETTER + RIGHT * 10) * 3
+    run("mailing", [(TUCKED_LETTER_FOLD + outside + inside + DOWN * 30 + "c10% off\r<", "Recipient 5000 of 5000, row 5001")])
 
     started = time.monotonic()
     run("mailing", [("P", "5000 saved, 0 left out")])
@@ -230,7 +243,7 @@ def longest_list():
     pdf = open("mailing/mailing.pdf").read()
     offsets = re.findall(r"(\d{10}) 00000 n", pdf)
     assert all(pdf.startswith(f"{number} 0 obj", int(at)) for number, at in enumerate(offsets, 1))
-    pages = re.findall(r"\nstream\n(.*?)\nendstream", pdf, re.S)
+    pages = pages_of(pdf)
     assert len(pages) == 10_000 and "/Count 10000 " in pdf
     for position, page in enumerate(pages):
         assert re.findall(r"Lee (\d+)", page) == [str(position // 2)] * (1 if position % 2 else 3)
@@ -239,8 +252,7 @@ def longest_list():
 def longest_one_sided():
     """5,000 recipients get a page each, until the very last of them has a note on the back."""
     os.mkdir("notes")
-    words = "We’re open on Saturdays – and there’s a café next door. " * 16
-    design = "t\x1b[200~Dear {Name},\n" + words + "\x1b[201~\r t{Note}\r"
+    design = LONG_LETTER + " t{Note}\r"
     for keys, last_note, per_sheet, how in [(design, "", 1, "one-sided."), ("", "Hi", 2, "short edge.")]:
         with open("notes/addresses.csv", "w") as file:
             file.write("Name,Note\n" + "\n".join(f"Lee {number}," for number in range(5000)) + last_note)
@@ -249,7 +261,7 @@ def longest_one_sided():
         run("notes", [(keys + "P", how)])
         assert time.monotonic() - started < 10
 
-        pages = re.findall(r"\nstream\n(.*?)\nendstream", open("notes/mailing.pdf").read(), re.S)
+        pages = pages_of(open("notes/mailing.pdf").read())
         assert len(pages) == 5000 * per_sheet and ("(Hi)" in pages[-1]) == bool(last_note)
         for position, page in enumerate(pages):
             assert re.findall(r"Lee (\d+)", page) == ([] if position % per_sheet else [str(position // per_sheet)])

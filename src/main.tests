@@ -10,9 +10,10 @@ import ./items { Item }
 import ./keystrokes { escape, left, mailer_keys, pasting, right, up }
 import ./pdf_reader { Page, pages_of, texts_of }
 import ./samples { households }
+import ./screens { mailing_dialog_text, sidebar_text }
 
 fn screen(editor: HostProcess) -> Text {
-  var pane = tui.Pane.new(80, 24, 0)
+  var pane = tui.Pane.new(screens.columns, screens.rows, 0)
   _ = pane.push(editor.terminal_output().bytes)
   pane.frame(0).text()
 }
@@ -681,7 +682,7 @@ test "a dialog gives the flagged rows, and what's saved is what was checked" wit
     more = "\n,Łukasz Nowak,,1 Elm Road,Hull\n,Cy Day,,\"a\nb\nc\nd\ne\",Bath\n"
     write_file(list_path, households + more)
     press(editor, "P", "despite 2 flags")
-    expect dialog_text(editor).contains(
+    expect mailing_dialog_text(screen(editor)).contains(
       `! Address "{Title} {Name} {Fl…" has more text than fits. For row 7. `
         + `! Address "{Title} {Name} {Fl…" has a character that the print's font lacks. For row 6.`
     )
@@ -706,20 +707,14 @@ test "a dialog gives the flagged rows, and what's saved is what was checked" wit
   })
 }
 
-// Returns the words in the mailing's dialog, however they're wrapped.
-fn dialog_text(editor: HostProcess) -> Text {
-  lines = screen(editor).lines().map(line => copy line.char_list().first_items(77))
-  inside = lines.filter(line => line.size == 77 and line[2] == '│').flat_map(line => copy line[3..])
-  inside.map(char => "{char}").join("").words().list().join(" ")
-}
-
 test "P flags a row that isn't showing" with scenarios {
   scenarios.run(main, autostart: false, () => {
     editor = open_with_list("Name\nAnn Lee\nChristopher Wood\n")
     press(editor, "t\{Name}\rjm{left}\rr{left.repeat(25)}\r", "37 × 20 mm")
     expect not screen(editor).contains("Flagged")
     press(editor, "P", "despite 1 flag?")
-    expect dialog_text(editor).contains("is too near the edge for most printers. For row 3.")
+    expect mailing_dialog_text(screen(editor))
+      .contains("is too near the edge for most printers. For row 3.")
     expect screen(editor).contains("Recipient 1 of 2, row 2")
     _ = tasks.sleep(1s)
     expect saved_items()[0].area.x.start == 0
@@ -730,7 +725,8 @@ test "a flag that everyone has can't be left out" with scenarios {
   scenarios.run(main, autostart: false, () => {
     editor = open_with_list()
     press(editor, mailer_keys() + "\r\x7f\x7f\x7f\x7fwon}\rP", "despite 1 flag?")
-    expect dialog_text(editor).contains("has a field that the list lacks. For everyone.")
+    expect mailing_dialog_text(screen(editor))
+      .contains("has a field that the list lacks. For everyone.")
     expect not screen(editor).contains("s leave")
 
     editor.type_text("sP\r ")
@@ -945,7 +941,7 @@ test "a one-sided mailing still counts recipients, and not pages" with scenarios
   scenarios.run(main, autostart: false, () => {
     editor = open_with_list(no_notes + "Łukasz Nowak,\n")
     press(editor, "tFor \{Name}\rP", "despite 1 flag?")
-    expect dialog_text(editor).contains("For row 5.")
+    expect mailing_dialog_text(screen(editor)).contains("For row 5.")
     press(editor, "s", "Saved mailing.pdf: 3 saved, 1 left out. Print it one-sided.")
     expect mailing_texts() == for_each_name
   })
@@ -1261,18 +1257,9 @@ test "a valid design that comes while it's stopping is left, until the instant b
   })
 }
 
-// Returns the sidebar's words, however they're wrapped.
-fn sidebar_text(editor: HostProcess) -> Text {
-  chars = screen(editor)
-    .lines()[1..21]
-    .flat_map(line => { copy line.pad_end(80).char_list().last_items(32) })
-
-  chars.map(char => "{char}").join("").words().list().join(" ")
-}
-
 fn expect_unreadable_list(editor: HostProcess, why: Str) {
   press(editor, "L", "There's no list. addresses.csv is refused: it can't be read: {why}.")
-  expect sidebar_text(editor)
+  expect sidebar_text(screen(editor))
     .contains("addresses.csv is refused Why: it can't be read: {why}. Folds")
 }
 

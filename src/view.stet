@@ -9,7 +9,8 @@ import ./picture
 import ./report
 import ./sheet { Sheet, all_sheets }
 
-const sidebar_width = 31
+pub const sidebar_width = 31
+pub const mailing_dialog_width = 76
 
 // This runs again after every key, so change the state only inside a handler.
 pub fn show(edit app: App) {
@@ -325,7 +326,7 @@ fn mailing_dialog(edit app: App, mailing: Frozen<Mailing>) {
 
   warnings = report.mailing_warnings(mailing.value)
   title = "Save the mailing, despite {warnings.size.with_noun("flag", "flags")}?"
-  ui.dialog("mailing", title, width: :fixed(76), () => {
+  ui.dialog("mailing", title, width: :fixed(mailing_dialog_width), () => {
     skip_hint = if mailing.names_rows() { "  s leave out the rows" } else { "" }
     hints("y save for everybody{skip_hint}  Esc go back  PgDn scroll")
     for warning in warnings { ui.text("! {warning}", style: Style { color: :red }) }

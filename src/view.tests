@@ -9,6 +9,7 @@ import ./keystrokes {
 }
 import ./samples { coupon_at, households, item_at }
 import ./scene { View }
+import ./screens { sidebar_lines }
 
 fn render(edit session: ui.Session, edit app: App) -> tui.Frame {
   session.render((edit provider) => with ui.View = edit provider { show(edit app) })
@@ -336,12 +337,6 @@ test "the sidebar has all of the selected text, where the picture has no room fo
 test "a long text in the sidebar doesn't crowd out its own flag" {
   keys = letter_fold + down.repeat(8) + "c\r t" + "Call us on 555 0100. ".repeat(40) + "\re"
   expect screen_after(keys).contains("back of a")
-}
-
-fn sidebar_lines(screen: Str) -> List<Text> {
-  screen.lines()[1..21].map(line => {
-    line.pad_end(80).char_list().last_items(sidebar_width).map(char => "{char}").join("")
-  })
 }
 
 test "however long the selected text is, the sidebar says all that it does without it" (words: u8) {

@@ -30,6 +30,36 @@ fn open_editor() -> HostProcess {
   editor
 }
 
+// Types the keys, and waits until whatever they changed has been saved.
+fn type_and_wait(editor: HostProcess, keys: Str) {
+  editor.type_text(keys)
+  _ = tasks.sleep(1s)
+}
+
+// Opens the editor on a new folder, with this text placed, selected and saved.
+fn editor_with(text: Str) -> HostProcess {
+  editor = open_editor()
+  type_and_wait(editor, "t{text}\r")
+  expect saved_items()[0].text == text
+  editor
+}
+
+type Stop = quit | ctrl_c | term | hangup | interrupt | end_of_input
+
+// Returns the exit code, or none if the program doesn't end in time. A key has to end it promptly.
+fn stop(editor: HostProcess, how: Stop) -> Int? {
+  match how {
+    :quit => editor.type_text("q")
+    :ctrl_c => editor.type_text("\x03")
+    :term => editor.signal(:term)
+    :hangup => editor.signal(:hup)
+    :interrupt => editor.signal(:int)
+    :end_of_input => editor.close_input()
+  }
+
+  editor.wait_for_exit(if how is :quit | :ctrl_c { 2s } else { 6s })
+}
+
 fn saved_fold_count() -> Int? {
   json.decode_saved<Design>(try read_file("mailer/design.json")).folds.size catch _ {
     panic("it's damaged")
@@ -39,8 +69,8 @@ fn saved_fold_count() -> Int? {
 test "the design is saved on quitting, and is there the next time" with scenarios {
   scenarios.run(main, autostart: false, () => {
     first = open_editor()
-    first.type_text("vtHello\rq")
-    expect first.wait_for_exit(2s) == 0
+    first.type_text("vtHello\r")
+    expect stop(first, :quit) == 0
 
     second = open_editor()
     press(second, "\t", "Text \"Hello\"")
@@ -51,21 +81,19 @@ test "the design is saved on quitting, and is there the next time" with scenario
 test "it's saved after Ctrl-C or SIGTERM too" with scenarios {
   scenarios.run(main, autostart: false, () => {
     first = open_editor()
-    first.type_text("v\x03")
-    expect first.wait_for_exit(2s) == 130 and saved_fold_count() == 1
+    first.type_text("v")
+    expect stop(first, :ctrl_c) == 130 and saved_fold_count() == 1
 
     second = open_editor()
     press(second, "h", "Fold 2 is added")
-    second.signal(:term)
-    expect second.wait_for_exit(6s) is not none and saved_fold_count() == 2
+    expect stop(second, :term) is not none and saved_fold_count() == 2
   })
 }
 
 test "a power cut loses no more than the last moment's work" with scenarios {
   scenarios.run(main, autostart: false, () => {
     editor = open_editor()
-    editor.type_text("v")
-    _ = tasks.sleep(1s)
+    type_and_wait(editor, "v")
     editor.type_text("h")
     _ = tasks.sleep(each(0ms, 250ms, 251ms, 260ms))
     scenarios.power_loss()
@@ -132,11 +160,9 @@ fn disk_changes() -> Int {
 
 // Saves a design with one fold, and returns how many changes to the disk it takes to replace it.
 fn save_first_fold(editor: HostProcess) -> Int {
-  editor.type_text("v")
-  _ = tasks.sleep(1s)
+  type_and_wait(editor, "v")
   before = disk_changes()
-  editor.type_text("ld\r")
-  _ = tasks.sleep(1s)
+  type_and_wait(editor, "ld\r")
   steps = disk_changes() - before
   expect steps > 0
   steps
@@ -169,8 +195,8 @@ test "an undo is saved, whichever step of the save before it failed" with scenar
     main_host().edit_disk(disk => disk.failing_changes = [step])
     editor.type_text("lx")
     _ = tasks.sleep(300ms)
-    editor.type_text("uq")
-    expect editor.wait_for_exit(2s) == 0 and saved_fold_count() == 1
+    editor.type_text("u")
+    expect stop(editor, :quit) == 0 and saved_fold_count() == 1
 
     // The file is the program's own, whether or not the save that failed had replaced it.
     expect kept_copy(1) is none
@@ -192,8 +218,8 @@ test "a design that can't be saved is printed at the end" with scenarios {
   scenarios.run(main, autostart: false, () => {
     editor = open_editor()
     main_host().edit_disk(disk => disk.free_bytes = 0)
-    editor.type_text("vq")
-    expect editor.wait_for_exit(2s) == 1 and editor.terminal_output().contains(`"at":1485`)
+    editor.type_text("v")
+    expect stop(editor, :quit) == 1 and editor.terminal_output().contains(`"at":1485`)
   })
 }
 
@@ -240,8 +266,7 @@ test "half-typed text is kept when the terminal is closed" with scenarios {
   scenarios.run(main, autostart: false, () => {
     editor = open_editor()
     press(editor, "tA long paragraph", "A long paragraph")
-    editor.signal(:hup)
-    expect editor.wait_for_exit(6s) is not none
+    expect stop(editor, :hangup) is not none
     expect read_file("mailer/design.json") is some(saved) and saved.contains("A long paragraph")
   })
 }
@@ -278,8 +303,8 @@ test "no key but Enter or Esc ends the typing, with Alt or without" with scenari
 test "Ctrl-C doesn't delete an item that's been cleared for retyping" with scenarios {
   scenarios.run(main, autostart: false, () => {
     editor = open_editor()
-    editor.type_text("tOpening hours\r\r\x15\x03")
-    expect editor.wait_for_exit(2s) == 130
+    editor.type_text("tOpening hours\r\r\x15")
+    expect stop(editor, :ctrl_c) == 130
     expect read_file("mailer/design.json") is some(saved) and saved.contains("Opening hours")
   })
 }
@@ -294,33 +319,22 @@ fn saved_items() -> List<Item> {
 
 fn kept_copy(number: Int) -> Text? { read_file("mailer/design.other-{number}.json") }
 
-// Opens the editor, places a text, and waits until that's saved.
-fn editor_with_offer() -> HostProcess {
-  editor = open_editor()
-  editor.type_text("tOld offer\r")
-  expect becomes_true(2s, () => read_file("mailer/design.json") is not none)
-  _ = tasks.sleep(1s)
-  editor
-}
-
 test "a backup that's restored while the leaflet is open is kept, and so is any other file"
     with scenarios {
   scenarios.run(main, autostart: false, () => {
-    editor = editor_with_offer()
+    editor = editor_with("Old offer")
     backup = saved_design().replace("Old offer", "Restored")
     write_file("mailer/design.json", backup)
-    editor.type_text("j")
-    _ = tasks.sleep(1s)
+    type_and_wait(editor, "j")
     expect kept_copy(1) == backup and screen(editor).contains("design.other-1.json")
     expect saved_items() is [offer] and offer.text == "Old offer" and offer.is_centered
 
-    editor.type_text("j")
-    _ = tasks.sleep(1s)
+    type_and_wait(editor, "j")
     expect kept_copy(2) is none and not saved_items()[0].is_centered
 
     write_file("mailer/design.json", "not json")
-    editor.type_text("tHi\x03")
-    expect editor.wait_for_exit(2s) == 130
+    editor.type_text("tHi")
+    expect stop(editor, :ctrl_c) == 130
     expect kept_copy(1) == backup and kept_copy(2) == "not json"
     expect screen(editor).contains("design.other-2.json")
     expect saved_items().map(item => copy item.text) == ["Old offer", "Hi"]
@@ -371,7 +385,8 @@ fn delete_design() {
 test "whatever is put in design.json, and whenever the disk fails, it's never lost" (
   events: List<Event>,
 ) with scenarios {
-  // A save takes no time here. The last test has the changes that come during one.
+  // A save takes no time here. For changes that come during one, see the test "a file that comes
+  // during a save is kept too".
   sim.set_max_delay(0ms)
   scenarios.run(main, autostart: false, () => {
     editor = open_editor()
@@ -396,8 +411,8 @@ test "whatever is put in design.json, and whenever the disk fails, it's never lo
     }
 
     main_host().edit_disk(disk => disk.failing_calls = [])
-    editor.type_text("tBye\x03")
-    expect editor.wait_for_exit(2s) == 130
+    editor.type_text("tBye")
+    expect stop(editor, :ctrl_c) == 130
     watcher.check()
     expect saved_items().size == events.first_items(20).count(event => event is :edit_design) + 1
   })
@@ -405,17 +420,15 @@ test "whatever is put in design.json, and whenever the disk fails, it's never lo
 
 test "a deleted file needs no copy, and with nothing to save, nothing is written" with scenarios {
   scenarios.run(main, autostart: false, () => {
-    editor = editor_with_offer()
+    editor = editor_with("Old offer")
     delete_design()
     expect read_file("mailer/design.json") is none
-    editor.type_text("j")
-    _ = tasks.sleep(1s)
+    type_and_wait(editor, "j")
     expect saved_items()[0].is_centered
 
     write_file("mailer/design.json", "\{}")
     before = disk_changes()
-    editor.type_text("q")
-    expect editor.wait_for_exit(2s) == 0 and disk_changes() == before
+    expect stop(editor, :quit) == 0 and disk_changes() == before
     expect saved_design() == "\{}" and kept_copy(1) is none
   })
 }
@@ -424,8 +437,7 @@ test "the file that was read needs no copy, until it comes back after a save" wi
   scenarios.run(main, autostart: false, () => {
     write_file("mailer/design.json", "\{ }")
     editor = open_editor()
-    editor.type_text("v")
-    _ = tasks.sleep(1s)
+    type_and_wait(editor, "v")
     expect saved_fold_count() == 1 and kept_copy(1) is none
 
     write_file("mailer/design.json", "\{ }")
@@ -438,7 +450,7 @@ test "each copy takes the lowest free number, even if it's like an earlier one" 
   scenarios.run(main, autostart: false, () => {
     write_file("mailer/design.other-1.json", "backup")
     write_file("mailer/design.other-3.json/notes", "in a folder")
-    editor = editor_with_offer()
+    editor = editor_with("Old offer")
     for number in [2, 4] {
       write_file("mailer/design.json", "backup")
       press(editor, "j", "kept as design.other-{number}.json.")
@@ -446,8 +458,7 @@ test "each copy takes the lowest free number, even if it's like an earlier one" 
     }
 
     // The next key takes the name off the status line, so it's given again at the end.
-    editor.type_text("q")
-    expect editor.wait_for_exit(2s) == 0
+    expect stop(editor, :quit) == 0
     expect screen(editor).contains("other-2.json") and screen(editor).contains("other-4.json")
   })
 }
@@ -455,14 +466,13 @@ test "each copy takes the lowest free number, even if it's like an earlier one" 
 test "if the file can't be read or copied, it's left alone, and the save has failed"
     with scenarios {
   scenarios.run(main, autostart: false, () => {
-    editor = editor_with_offer()
+    editor = editor_with("Old offer")
     write_file("mailer/design.json", "backup")
     denied = each("mailer/design.json", "mailer/design.other-1.json")
     main_host().edit_disk(disk => disk.denied = [denied])
     press(editor, "j", "Not saved")
     if each(false, true) {
-      editor.type_text("q")
-      expect editor.wait_for_exit(2s) == 1 and editor.terminal_output().contains(`"Old offer"`)
+      expect stop(editor, :quit) == 1 and editor.terminal_output().contains(`"Old offer"`)
       main_host().edit_disk(disk => disk.denied = [])
       expect saved_design() == "backup" and kept_copy(1) is none
     } else {
@@ -475,13 +485,12 @@ test "if the file can't be read or copied, it's left alone, and the save has fai
 
 test "a copy is named even if there's then no room for the design" with scenarios {
   scenarios.run(main, autostart: false, () => {
-    editor = editor_with_offer()
+    editor = editor_with("Old offer")
     write_file("mailer/design.json", "backup")
     main_host().edit_disk(disk => disk.free_bytes = 20)
     press(editor, "j", "Not saved, but kept design.other-1.json")
     _ = tasks.sleep(1s)
-    editor.type_text("q")
-    expect editor.wait_for_exit(2s) == 1 and screen(editor).contains("kept as design.other-1.json")
+    expect stop(editor, :quit) == 1 and screen(editor).contains("kept as design.other-1.json")
     expect saved_design() == "backup" and kept_copies() == [copy "backup".bytes]
   })
 }
@@ -496,7 +505,7 @@ fn save_first_copy(editor: HostProcess) -> Int {
 
 test "whichever step fails, and fails again, there's one copy and it's named" with scenarios {
   scenarios.run(main, autostart: false, () => {
-    editor = editor_with_offer()
+    editor = editor_with("Old offer")
     step = each(0..save_first_copy(editor))
     write_file("mailer/design.json", "second")
     main_host().edit_disk(disk => disk.failing_changes = [step, step, step])
@@ -509,13 +518,13 @@ test "whichever step fails, and fails again, there's one copy and it's named" wi
 
 test "whenever the power fails, the other file is still there" with scenarios {
   scenarios.run(main, autostart: false, () => {
-    editor = editor_with_offer()
+    editor = editor_with("Old offer")
     write_file("mailer/design.json", "backup")
     operation = each(1..=last_operation)
     _ = sim.pause_at_file_operation(
       operation,
       1m,
-      () => center_and_wait(editor),
+      () => type_and_wait(editor, "j"),
       _ => scenarios.power_loss(),
     )
     expect saved_design() == "backup" or kept_copy(1) == "backup"
@@ -524,13 +533,13 @@ test "whenever the power fails, the other file is still there" with scenarios {
 
 test "whenever SIGTERM comes, one copy is made and named, and the design is saved" with scenarios {
   scenarios.run(main, autostart: false, () => {
-    editor = editor_with_offer()
+    editor = editor_with("Old offer")
     write_file("mailer/design.json", "backup")
     operation = each(1..=last_operation)
     (_, signaled) = sim.pause_at_file_operation(
       operation,
       1m,
-      () => center_and_wait(editor),
+      () => type_and_wait(editor, "j"),
       _ => editor.signal(:term),
     )
     if signaled is none { editor.signal(:term) }
@@ -542,20 +551,15 @@ test "whenever SIGTERM comes, one copy is made and named, and the design is save
 // A save that makes a copy has fewer file operations than this.
 const last_operation = 80
 
-fn center_and_wait(editor: HostProcess) {
-  editor.type_text("j")
-  _ = tasks.sleep(1s)
-}
-
 test "a copy never replaces a file that takes its name at the last moment" with scenarios {
   scenarios.run(main, autostart: false, () => {
-    editor = editor_with_offer()
+    editor = editor_with("Old offer")
     write_file("mailer/design.json", "backup")
     operation = each(1..=last_operation)
     (_, was_free) = sim.pause_at_file_operation(
       operation,
       1m,
-      () => center_and_wait(editor),
+      () => type_and_wait(editor, "j"),
       _ => {
         is_free = kept_copy(1) is none
         if is_free { write_file("mailer/design.other-1.json", "synced") }
@@ -583,12 +587,12 @@ fn is_about_to_replace() -> Bool {
 test "a file that comes during a save is kept too, until the instant before it's replaced"
     with scenarios {
   scenarios.run(main, autostart: false, () => {
-    editor = editor_with_offer()
+    editor = editor_with("Old offer")
     write_file("mailer/design.json", "first")
     (_, is_late) = sim.pause_at_file_operation(
       each(1..=last_operation),
       1m,
-      () => center_and_wait(editor),
+      () => type_and_wait(editor, "j"),
       _ => {
         write_file("mailer/design.json", "second")
         is_about_to_replace()
@@ -619,8 +623,7 @@ test "p prints the recipient who's showing, and the design keeps the fields" wit
     expect saved_design().contains(`{Title} {Name}`) and not saved_design().contains("Bob")
     before = disk_changes()
     press(editor, "><L", "The list has 3 recipients.")
-    editor.type_text("q")
-    expect editor.wait_for_exit(2s) == 0 and disk_changes() == before
+    expect stop(editor, :quit) == 0 and disk_changes() == before
   })
 }
 
@@ -729,8 +732,7 @@ test "a flag that everyone has can't be left out" with scenarios {
       .contains("has a field that the list lacks. For everyone.")
     expect not screen(editor).contains("s leave")
 
-    editor.type_text("sP\r ")
-    _ = tasks.sleep(1s)
+    type_and_wait(editor, "sP\r ")
     expect saved_mailing() is none
     press(editor, "y", "3 saved, 0 left out")
   })
@@ -802,8 +804,7 @@ fn save_first_mailing(editor: HostProcess) -> Int {
   press(editor, "t\{Name}\rP", "3 saved")
   _ = tasks.sleep(1s)
   before = disk_changes()
-  editor.type_text("P")
-  _ = tasks.sleep(1s)
+  type_and_wait(editor, "P")
   steps = disk_changes() - before
   write_file(list_path, "Name\nCy Day")
   steps
@@ -841,10 +842,7 @@ test "whenever the power fails, there's a whole mailing and the list is as it wa
     (_, was_cut) = sim.pause_at_file_operation(
       operation,
       1m,
-      () => {
-        editor.type_text("P")
-        _ = tasks.sleep(1s)
-      },
+      () => type_and_wait(editor, "P"),
       _ => scenarios.power_loss(),
     )
 
@@ -982,21 +980,12 @@ fn link(name: Str, target: Path) {
   file_details.make_symlink(target, "mailer/{name}")
 }
 
-fn editor_with_one() -> HostProcess {
-  editor = open_editor()
-  editor.type_text("tOne\r")
-  _ = tasks.sleep(1s)
-  expect saved_items()[0].text == "One"
-  editor
-}
-
 test "a print isn't saved over the design through a link" with scenarios {
   scenarios.run(main, autostart: false, () => {
-    editor = editor_with_one()
+    editor = editor_with("One")
     link("print.pdf", "design.json")
     press(editor, "p", "The print isn't saved: it's the same file as design.json")
-    editor.type_text("q")
-    expect editor.wait_for_exit(2s) == 0
+    expect stop(editor, :quit) == 0
     press(open_editor(), "\t", "Text \"One\"")
   })
 }
@@ -1004,8 +993,7 @@ test "a print isn't saved over the design through a link" with scenarios {
 test "a mailing isn't saved over the design through a link" with scenarios {
   scenarios.run(main, autostart: false, () => {
     editor = open_with_list()
-    editor.type_text("t\{Name}\r")
-    _ = tasks.sleep(1s)
+    type_and_wait(editor, "t\{Name}\r")
     link("mailing.pdf", "design.json")
     press(editor, "P", "The mailing isn't saved: it's the same file as design.json")
     expect saved_items()[0].text == `{Name}`
@@ -1014,7 +1002,7 @@ test "a mailing isn't saved over the design through a link" with scenarios {
 
 test "a print isn't saved over a kept copy through a link" with scenarios {
   scenarios.run(main, autostart: false, () => {
-    editor = editor_with_one()
+    editor = editor_with("One")
     write_file("mailer/design.other-1.json", "backup")
     link("print.pdf", "design.other-1.json")
     press(editor, "p", "The print isn't saved: it's the same file as design.other-1.json")
@@ -1024,17 +1012,15 @@ test "a print isn't saved over a kept copy through a link" with scenarios {
 
 test "an edit isn't saved over a kept copy that design.json is a link to" with scenarios {
   scenarios.run(main, autostart: false, () => {
-    first = editor_with_one()
-    first.type_text("q")
-    expect first.wait_for_exit(2s) == 0
+    first = editor_with("One")
+    expect stop(first, :quit) == 0
     before = saved_design()
     io.rename("mailer/design.json", "mailer/design.other-1.json")
     link("design.json", "design.other-1.json")
 
     second = open_editor()
     press(second, " tTwo\r", "Not saved: it's the same file as design.other-1.json")
-    second.type_text("q")
-    expect second.wait_for_exit(2s) == 1 and second.terminal_output().contains(`"text":"Two"`)
+    expect stop(second, :quit) == 1 and second.terminal_output().contains(`"text":"Two"`)
     expect kept_copy(1) == before and kept_copy(2) is none
   })
 }
@@ -1094,8 +1080,7 @@ test "however two of the leaflet's files are joined, saving one fails and names 
     if is_missing and (how is :hard or (key == "P" and other == "addresses.csv")) { return }
 
     editor = open_with_list()
-    editor.type_text("t\{Name}\r")
-    _ = tasks.sleep(1s)
+    type_and_wait(editor, "t\{Name}\r")
     if each(false, true) {
       join(saved, other, how, is_missing)
     } else {
@@ -1111,7 +1096,7 @@ test "however two of the leaflet's files are joined, saving one fails and names 
 test "a link to any other file is still saved through, even if it has a leaflet's name"
     with scenarios {
   scenarios.run(main, autostart: false, () => {
-    editor = editor_with_one()
+    editor = editor_with("One")
     io.make_folders("mailer/out")
     write_file("backups/print.pdf", "backup")
     link("design.other-1.json", "../backups/print.pdf")
@@ -1130,11 +1115,10 @@ test "a link to any other file is still saved through, even if it has a leaflet'
 test "quitting saves the design on the screen if its file has been deleted or emptied"
     with scenarios {
   scenarios.run(main, autostart: false, () => {
-    editor = editor_with_one()
+    editor = editor_with("One")
     is_emptied = each(false, true)
     if is_emptied { write_file("mailer/design.json", "") } else { delete_design() }
-    editor.type_text("q")
-    expect editor.wait_for_exit(2s) == 0
+    expect stop(editor, :quit) == 0
     expect kept_copies().size == (if is_emptied { 1 } else { 0 })
     if is_emptied {
       expect kept_copy(1) == "" and screen(editor).contains("kept as design.other-1.json")
@@ -1146,28 +1130,12 @@ test "quitting saves the design on the screen if its file has been deleted or em
 
 test "quitting with no edit leaves a valid design that something else put there" with scenarios {
   scenarios.run(main, autostart: false, () => {
-    editor = editor_with_one()
+    editor = editor_with("One")
     write_file("mailer/design.json", saved_design().replace("One", "Old"))
     before = disk_changes()
-    editor.type_text("q")
-    expect editor.wait_for_exit(2s) == 0 and disk_changes() == before
+    expect stop(editor, :quit) == 0 and disk_changes() == before
     press(open_editor(), "\t", "Text \"Old\"")
   })
-}
-
-type Stop = quit | ctrl_c | term | hangup | interrupt | end_of_input
-
-fn stop(editor: HostProcess, how: Stop) -> Int? {
-  match how {
-    :quit => editor.type_text("q")
-    :ctrl_c => editor.type_text("\x03")
-    :term => editor.signal(:term)
-    :hangup => editor.signal(:hup)
-    :interrupt => editor.signal(:int)
-    :end_of_input => editor.close_input()
-  }
-
-  editor.wait_for_exit(6s)
 }
 
 // What has become of design.json by the time the program stops.
@@ -1175,7 +1143,7 @@ type Fate = untouched | deleted | folder_deleted | cut_short | replaced(Stranger
 
 test "however it's stopped, and whatever became of design.json, a design is left" with scenarios {
   scenarios.run(main, autostart: false, () => {
-    var editor = editor_with_one()
+    var editor = editor_with("One")
     own = saved_design()
 
     // The design may only have been read in this run, and never saved.
@@ -1236,9 +1204,8 @@ test "a design that's a link to a kept copy can be read and quit without a failu
 test "a valid design that comes while it's stopping is left, until the instant before the save"
     with scenarios {
   scenarios.run(main, autostart: false, () => {
-    editor = editor_with_offer()
-    editor.type_text("j")
-    _ = tasks.sleep(1s)
+    editor = editor_with("Old offer")
+    type_and_wait(editor, "j")
     write_file("mailer/design.json", "")
     operation = each(1..=last_operation)
     (_, is_late) = sim.pause_at_file_operation(

@@ -7,8 +7,8 @@ import server/scenarios {
   write_file,
 }
 import ./items { Item }
-import ./keystrokes { escape, left, mailer_keys, pasting, right, up }
-import ./pdf_reader { Page, pages_of, texts_of }
+import ./keystrokes { down, escape, left, letter_fold, mailer_keys, pasting, right, up }
+import ./pdf_reader { Page, duplex_of, pages_of, texts_of }
 import ./samples { households }
 import ./screens { mailing_dialog_text, sidebar_text }
 
@@ -1248,5 +1248,71 @@ test "whyever the list can't be read, all of the reason shows, without the path"
     }
 
     expect_unreadable_list(editor, why)
+  })
+}
+
+test "a portrait sheet flips on its long edge, in a print and in a mailing" with scenarios {
+  scenarios.run(main, autostart: false, () => {
+    editor = open_with_list("Name\nAnn\nBob\n")
+    press(editor, "n{down}\rtFor \{Name}\r tHello\r", "A4 portrait")
+    press(
+      editor,
+      "p",
+      "Saved print.pdf. Print it at actual size, two-sided, flipped on the long edge.",
+    )
+    press(editor, "P", "Saved mailing.pdf: 2 saved, 0 left out. Flip it on the long edge.")
+    expect mailing_texts() == ["For Ann", "Hello", "For Bob", "Hello"]
+    expect duplex_of(saved_print()) == "DuplexFlipLongEdge"
+    expect saved_mailing() is some(pdf) and duplex_of(pdf) == "DuplexFlipLongEdge"
+  })
+}
+
+test "a folder in place of the print or the mailing is left alone" with scenarios {
+  scenarios.run(main, autostart: false, () => {
+    io.make_folders("mailer/print.pdf")
+    io.make_folders("mailer/mailing.pdf")
+    editor = open_with_list("Name\nAnn\nBob\n")
+    editor.type_text("t\{Name}\r")
+    for (key, failure) in [("p", "The print isn't saved:"), ("P", "The mailing isn't saved:")] {
+      press(editor, key, failure)
+      status = screens.status_line(screen(editor))
+      expect status.starts_with(failure) and status.ends_with("it's a folder")
+    }
+
+    expect stop(editor, :quit) == 0 and saved_items()[0].text == `{Name}`
+    expect io.list_names("mailer/print.pdf") == [] and io.list_names("mailer/mailing.pdf") == []
+  })
+}
+
+test "a word that's too long for its line prints broken, with no flag" with scenarios {
+  scenarios.run(main, autostart: false, () => {
+    press(open_editor(), "{letter_fold}fftwww.smiledental-leeds.co.uk/newpatients\rzp", one_sided)
+    expect pages_of(saved_print()) is [page]
+      and page.texts() == ["www.smiledental-leeds.co.u", "k/newpatients"]
+  })
+}
+
+test "a letter on the strip that's trimmed off still prints" with scenarios {
+  scenarios.run(main, autostart: false, () => {
+    keys = "{letter_fold}{right.repeat(20)} till\rm{left}{left}\r"
+    press(open_editor(), keys + "py", "Saved print.pdf")
+    expect texts_of(saved_print()) == ["ill"]
+  })
+}
+
+test "a character that the font lacks is a question mark, and everyone's flag hides a row's"
+    with scenarios {
+  scenarios.run(main, autostart: false, () => {
+    editor = open_with_list("Name\nAnn\nŁukasz\n")
+    press(editor, "tDear \{Name}, ☎ 555\r", "│Dear Ann, ? 555")
+    expect screens.sidebar_lines(screen(editor)).any(line => line.trim() == "Dear Ann, ☎ 555")
+
+    press(editor, "P", "despite 1 flag?")
+    expect mailing_dialog_text(screen(editor))
+      == "y save for everybody Esc go back PgDn scroll "
+        + `! Text "Dear {Name}, ☎ 555" has a character that the print's font lacks. For everyone.`
+
+    press(editor, "y", "2 saved")
+    expect mailing_texts() == ["Dear Ann, ? 555", "Dear ?ukasz, ? 555"]
   })
 }

@@ -9,6 +9,8 @@ pub const rows = 24
 const rows_above = 1
 const rows_below = 3
 
+pub fn status_line(screen: Str) -> Text { screen.lines()[rows - rows_below].trim_end() }
+
 // The sidebar is at the right edge.
 pub fn sidebar_lines(screen: Str) -> List<Text> {
   beside_picture = screen.lines()[rows_above..rows - rows_below]

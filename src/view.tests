@@ -431,6 +431,12 @@ test "a line that's less than 4 mm from the edge is flagged, and holds up a prin
   expect asking.take_print_request() is none and confirmed.take_print_request() is not none
 }
 
+test "blank lines among an item's text, and an empty address area, count as printed over" {
+  expect warnings_after("tOne\n\nThree\rt\nTwo\r") == [`Text "Two" prints over another item.`]
+  expect warnings_after("a\rtHello\r") == []
+  expect warnings_after("a\rtHello\rj") == [`Text "Hello" prints over another item.`]
+}
+
 test "the README's first mailer ends with no flags" {
   address = "Jo Smith\nHigh St"
   flagged = app_after(flagged_mailer_keys(address))
@@ -577,6 +583,36 @@ test "a line that doesn't fit isn't drawn, since it doesn't print" {
 
 test "an item's box doesn't hide the words of another" {
   expect words_drawn(frame_after("tOne\rtTwo\rj")) == "One Two"
+}
+
+test "an empty address is labeled, the same way up as its text would be" {
+  closed = screen_after("hfa\r")
+  expect closed.contains("The reader sees B1 ") and closed.contains("(address)")
+
+  // B1 is above B2 on the flat sheet.
+  flat = screen_after("hfa\ro ")
+  (on_b1, some(_)) = flat.cut_text("B2 297 mm") else panic("there's no B2")
+  expect on_b1.contains("(ssǝɹppɐ)") and not flat.contains("(address)")
+}
+
+test "an empty coupon is labeled inside a dashed border" {
+  lines = screen_after("c\r").lines()
+  row = lines.find_where(line => line.starts_with("│╎(coupon) ")) else panic("there's no label")
+  expect lines[row - 1].starts_with("│┌╌╌") and lines[row].contains(" ╎│")
+  expect lines[row + 2].starts_with("│└╌╌") and lines[row + 2].contains("╌╌┘│")
+}
+
+test "a letter on the strip that's trimmed off isn't drawn, even on the flat sheet" {
+  keys = "{letter_fold}{right.repeat(20)} till\rm{left}{left}\r"
+  frame = frame_after(keys, (160, 48))
+
+  // B3 is at the left of the back.
+  crease = frame.text().lines()[10].char_list().find('┆') else panic("there's no crease")
+  expect words_drawn(frame) == "ll" and words_drawn(frame, Span { start: 0, end: crease }) == "ll"
+  expect warnings_after(keys) == [
+    `Text "ill" runs into the strip that's trimmed off.`,
+    `Text "ill" is too near the edge for most printers.`,
+  ]
 }
 
 // Returns the views under which the report lists an item.

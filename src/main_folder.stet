@@ -1,0 +1,49 @@
+// The leaflet's folder, and the files that are in it.
+part of main
+
+fn design_file(folder: Path) -> Path { "{folder}/design.json" }
+
+fn print_file(folder: Path) -> Path { "{folder}/print.pdf" }
+
+fn mailing_file(folder: Path) -> Path { "{folder}/mailing.pdf" }
+
+fn list_file(folder: Path) -> Path { "{folder}/addresses.csv" }
+
+fn file_in(folder: Path, name: Str) -> Path { "{folder}/{name}" }
+
+// Two copies of the program would each save over the other's work.
+fn claim_folder(folder: Path) -> io.Lock {
+  io.make_folders(folder) catch e { fail Failure { message: "can't make the folder: {e}" } }
+  io.lock("{folder}/", 0s) catch e {
+    if e.reason is :busy {
+      fail Failure { message: "that leaflet is open in another window" }
+    }
+
+    fail Failure { message: "can't lock the folder: {e}" }
+  }
+}
+
+type NotFile { kind: system.FileKind }
+
+NotFile is Shown {
+  fn text(self) -> LogLine {
+    match @kind {
+      :pipe => "it's a pipe"
+      :socket => "it's a socket"
+      :char_device | :block_device => "it's a device"
+      else => "it isn't a file"
+    }
+  }
+}
+
+fn look_at(path: Path) -> Snapshot {
+  claim before snapshot(read_path, _) {
+    last io.stat(read_path) returned found and (found is none or found?.kind == :file)
+  }
+
+  match io.stat(path)?.kind {
+    none | some(:file) => snapshot(path)
+    some(:folder) => fail io.error(path, :is_folder)
+    some(kind) => fail NotFile { kind }
+  }
+}

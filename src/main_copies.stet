@@ -10,10 +10,19 @@ type Copies {
   unfinished: Text? = none,
 }
 
+const copy_prefix = "design.other-"
+const copy_suffix = ".json"
+
+fn copy_name(number: Int) -> Text { "{copy_prefix}{number}{copy_suffix}" }
+
+fn is_copy_name(name: Str) -> Bool {
+  name.strip_prefix(copy_prefix)?.strip_suffix(copy_suffix)?.parse_digits(10) is not none
+}
+
 // Saves the contents as design.other-N.json, with the lowest N that's free, and returns that name.
 fn save_copy(folder: Path, contents: [u8], edit unfinished: Text?) -> Text {
   claim if succeeds {
-    path = file_in(folder, result)
+    path = copy_file(folder, result).path
     io.save_new(path, contents) returned _
       or (io.sync_parent(path) returned _ and any snapshot(read_path, _) returned seen {
         read_path == path and seen.bytes == contents
@@ -21,23 +30,23 @@ fn save_copy(folder: Path, contents: [u8], edit unfinished: Text?) -> Text {
   }
 
   // Otherwise a disk that kept failing at the last step would get another copy at every try.
-  if unfinished is some(name) and look_at(file_in(folder, name)).bytes == contents {
-    io.sync_parent(file_in(folder, name))
-    return name
+  if unfinished is some(name) {
+    path = copy_file(folder, name).path
+    if look_at(path).bytes == contents {
+      io.sync_parent(path)
+      return name
+    }
   }
 
   var number = 0
   loop {
     number += 1
-    name = "design.other-{number}.json"
-    if io.exists(file_in(folder, name)) { continue }
+    file = copy_file(folder, copy_name(number))
+    if io.exists(file.path) { continue }
 
-    unfinished = name
-    io.save_new(file_in(folder, name), contents, 0s) catch io.Error { reason: :exists, .. } {
-      continue
-    }
-
-    return name
+    unfinished = file.name
+    io.save_new(file.path, contents, 0s) catch io.Error { reason: :exists, .. } { continue }
+    return file.name
   }
 }
 

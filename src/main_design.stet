@@ -29,7 +29,7 @@ fn State.is_new(self) -> Bool {
 fn design_text(design: Design) -> Text { json.pretty(json.encode(design)) + "\n" }
 
 fn load(folder: Path) -> State {
-  claim before snapshot(path, _) { path == design_file(folder) }
+  claim before snapshot(path, _) { path == design_file(folder).path }
 
   // A new design is only started if there's no file at all.
   claim if succeeds {
@@ -42,7 +42,7 @@ fn load(folder: Path) -> State {
     }
   }
 
-  seen = look_at(design_file(folder)) catch e {
+  seen = look_at(design_file(folder).path) catch e {
     fail Failure { message: "can't read the design: {e}" }
   }
 
@@ -70,8 +70,8 @@ fn save(folder: Path, edit state: State) {
 
   // What's in the file is only replaced if the program knows it, or has made a copy of it.
   claim before Snapshot.replace_if_unchanged(seen, path, _) {
-    path == design_file(folder)
-      and protect_others(folder, "design.json") returned _
+    path == design_file(folder).path
+      and protect_others(folder, design_file(folder)) returned _
       and if seen.bytes is some(contents) {
         (old state).can_replace(contents)
           or contents == design_text((old state).app.leaflet.design).bytes
@@ -95,10 +95,10 @@ fn save(folder: Path, edit state: State) {
   claim if succeeds {
     state.saved?.value == state.app.leaflet.design
       and ((any Snapshot.replace_if_unchanged(_, path, contents) returned _ {
-        path == design_file(folder) and contents == design_text(state.app.leaflet.design).bytes
+        path == design_file(folder).path and contents == design_text(state.app.leaflet.design).bytes
       })
         or (not (old state).has_changes() and any snapshot(path, _) returned seen {
-          path == design_file(folder) and holds_design(seen) returned true
+          path == design_file(folder).path and holds_design(seen) returned true
         }))
   }
 
@@ -115,10 +115,10 @@ fn save(folder: Path, edit state: State) {
   // The file may change again while the copy or the design is being written, and then it starts
   // over.
   loop {
-    seen = look_at(design_file(folder))
+    seen = look_at(design_file(folder).path)
     if not has_changes and holds_design(seen) { break }
 
-    protect_others(folder, "design.json")
+    protect_others(folder, design_file(folder))
     if seen.bytes is some(contents) and not state.can_replace(contents) {
       state.copies.names.push(save_copy(folder, contents, edit state.copies.unfinished))
       state.copies.unfinished = none
@@ -126,7 +126,7 @@ fn save(folder: Path, edit state: State) {
 
     state.replaceable = [written]
     if seen.bytes is some(contents) { state.replaceable.push(Frozen.of(contents)) }
-    seen.replace_if_unchanged(design_file(folder), written.value) catch e {
+    seen.replace_if_unchanged(design_file(folder).path, written.value) catch e {
       if e.reason is :changed { continue }
       fail e
     }

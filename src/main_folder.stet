@@ -1,15 +1,35 @@
 // The leaflet's folder, and the files that are in it.
 part of main
 
-fn design_file(folder: Path) -> Path { "{folder}/design.json" }
+// `name` is what the user knows it by.
+data LeafletFile { name: Text, path: Path }
 
-fn print_file(folder: Path) -> Path { "{folder}/print.pdf" }
+fn design_file(folder: Path) -> LeafletFile {
+  LeafletFile { name: "design.json", path: "{folder}/design.json" }
+}
 
-fn mailing_file(folder: Path) -> Path { "{folder}/mailing.pdf" }
+fn print_file(folder: Path) -> LeafletFile {
+  LeafletFile { name: "print.pdf", path: "{folder}/print.pdf" }
+}
 
-fn list_file(folder: Path) -> Path { "{folder}/addresses.csv" }
+fn mailing_file(folder: Path) -> LeafletFile {
+  LeafletFile { name: "mailing.pdf", path: "{folder}/mailing.pdf" }
+}
 
-fn file_in(folder: Path, name: Str) -> Path { "{folder}/{name}" }
+fn list_file(folder: Path) -> LeafletFile {
+  LeafletFile { name: "addresses.csv", path: "{folder}/addresses.csv" }
+}
+
+fn copy_file(folder: Path, name: Str) -> LeafletFile {
+  LeafletFile { name, path: "{folder}/{name}" }
+}
+
+// That includes the copies that earlier runs have kept.
+fn leaflet_files(folder: Path) -> List<LeafletFile> {
+  copies =
+    io.list_names(folder).filter(name => is_copy_name(name)).map(name => copy_file(folder, name))
+  [list_file(folder), design_file(folder)] + copies + [print_file(folder), mailing_file(folder)]
+}
 
 // Two copies of the program would each save over the other's work.
 fn claim_folder(folder: Path) -> io.Lock {

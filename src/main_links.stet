@@ -11,18 +11,15 @@ SameFile is Shown {
 // Linux takes a longer chain of links than this to be a loop.
 const most_links = 40
 
-// Fails if the leaflet's file with this name is the same as another of them.
-fn protect_others(folder: Path, name: Str) {
-  files = leaflet_files(folder)
-  (_, path) = files.first_where(file => file.0 == name) else panic("{name} isn't a leaflet's file")
-  own = unless_astray(() => destination(folder, name))
-  for (other, other_path) in files {
-    if other == name { continue }
-
+// Fails if this file is the same as another of the leaflet's.
+fn protect_others(folder: Path, file: LeafletFile) {
+  others = leaflet_files(folder).filter(other => other.name != file.name)
+  own = unless_astray(() => destination(folder, file.name))
+  for other in others {
     // Hard links are one file in two places, and a link to a missing file has only a place.
-    if unless_astray(() => io.is_same_file(path, other_path)) == true
-        or (own is not none and unless_astray(() => destination(folder, other)) == own) {
-      fail SameFile { other }
+    if unless_astray(() => io.is_same_file(file.path, other.path)) == true
+        or (own is not none and unless_astray(() => destination(folder, other.name)) == own) {
+      fail SameFile { other: other.name }
     }
   }
 
@@ -34,23 +31,6 @@ fn protect_others(folder: Path, name: Str) {
 // saved.
 fn unless_astray<T: Owned>(look: fn() -> T? fails io.Error) -> T? {
   look() catch io.Error { reason: :denied | :invalid | :missing | :not_folder, .. } { none }
-}
-
-// Returns each one's name and path. That includes the copies that earlier runs have kept.
-fn leaflet_files(folder: Path) -> List<(Text, Path)> {
-  var files: List<(Text, Path)> = [
-    ("addresses.csv", list_file(folder)),
-    ("design.json", design_file(folder)),
-  ]
-  for name in io.list_names(folder) {
-    if is_copy_name(name) { files.push((name, file_in(folder, name))) }
-  }
-
-  files + [("print.pdf", print_file(folder)), ("mailing.pdf", mailing_file(folder))]
-}
-
-fn is_copy_name(name: Str) -> Bool {
-  name.strip_prefix("design.other-")?.strip_suffix(".json")?.parse_digits(10) is not none
 }
 
 // Returns the place below the folder that a name leads to. There needn't be a file there yet, since

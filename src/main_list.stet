@@ -2,7 +2,7 @@
 part of main
 
 fn read_list(folder: Path) -> Listing {
-  seen = look_at(list_file(folder)) catch e {
+  seen = look_at(list_file(folder).path) catch e {
     return :refused(:unreadable(match e {
       NotFile(odd) => "{odd}"
       io.Error(error) => in_brief(error.reason)

@@ -4,8 +4,8 @@ part of main
 // Saves a print if one has been asked for.
 fn save_print(folder: Path, edit app: App) {
   claim before io.save(path, contents, _) {
-    path == print_file(folder)
-      and protect_others(folder, "print.pdf") returned _
+    path == print_file(folder).path
+      and protect_others(folder, print_file(folder)) returned _
       and last App.take_print_request returned some(due)
       and contents == printing.pdf(due.items, due.layout).contents.bytes
   }
@@ -13,8 +13,8 @@ fn save_print(folder: Path, edit app: App) {
   leaflet = app.take_print_request() else return
   pdf = printing.pdf(leaflet.items, leaflet.layout)
   {
-    protect_others(folder, "print.pdf")
-    io.save(print_file(folder), pdf.contents)
+    protect_others(folder, print_file(folder))
+    io.save(print_file(folder).path, pdf.contents)
   } catch e {
     return app.say("The print isn't saved: {e}")
   }
@@ -27,8 +27,8 @@ fn save_print(folder: Path, edit app: App) {
 // Saves a mailing if one has been asked for.
 fn save_mailing(folder: Path, edit app: App) {
   claim before io.save(path, contents, _) {
-    path == mailing_file(folder)
-      and protect_others(folder, "mailing.pdf") returned _
+    path == mailing_file(folder).path
+      and protect_others(folder, mailing_file(folder)) returned _
       and last App.take_mailing_request returned some(due)
       and contents == due.mailing.pdf(due.mailing.chosen(due.choice)).contents.bytes
   }
@@ -56,11 +56,11 @@ fn save_mailing(folder: Path, edit app: App) {
 // If this fails, the earlier mailing is still there. It returns false if just the last step failed,
 // which comes after the file has been replaced.
 fn write_mailing(folder: Path, contents: [u8]) -> Bool {
-  path = mailing_file(folder)
-  protect_others(folder, "mailing.pdf")
-  earlier = io.stat(path)
-  io.save(path, contents) catch e {
-    if io.stat(path) == earlier { fail e }
+  file = mailing_file(folder)
+  protect_others(folder, file)
+  earlier = io.stat(file.path)
+  io.save(file.path, contents) catch e {
+    if io.stat(file.path) == earlier { fail e }
     return false
   }
 

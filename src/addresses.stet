@@ -2,6 +2,7 @@
 import csv
 import unicode
 import ./items { tidied }
+import ./unreadable { Unreadable }
 
 const max_recipients = 5000
 
@@ -37,7 +38,7 @@ pub spec fn are_in_order(recipients: [Recipient]) -> Bool {
 }
 
 pub type Refusal =
-  | unreadable(Text)
+  | unreadable(Unreadable)
   | not_utf8
   | malformed(row: Int, csv.ErrorKind)
   | repeated_name(Text)

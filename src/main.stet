@@ -19,6 +19,7 @@ import ./design { Design }
 import ./mailing { Mailing }
 import ./printing
 import ./report
+import ./unreadable { Unreadable }
 import ./view
 
 // Lays out a folded leaflet. The design is saved in FOLDER as it changes. Press ? for the keys.

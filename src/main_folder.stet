@@ -43,19 +43,6 @@ fn claim_folder(folder: Path) -> io.Lock {
   }
 }
 
-type NotFile { kind: system.FileKind }
-
-NotFile is Shown {
-  fn text(self) -> LogLine {
-    match @kind {
-      :pipe => "it's a pipe"
-      :socket => "it's a socket"
-      :char_device | :block_device => "it's a device"
-      else => "it isn't a file"
-    }
-  }
-}
-
 fn look_at(path: Path) -> Snapshot {
   claim before snapshot(read_path, _) {
     last io.stat(read_path) returned found and (found is none or found?.kind == :file)
@@ -64,6 +51,6 @@ fn look_at(path: Path) -> Snapshot {
   match io.stat(path)?.kind {
     none | some(:file) => snapshot(path)
     some(:folder) => fail io.error(path, :is_folder)
-    some(kind) => fail NotFile { kind }
+    some(kind) => fail Unreadable.not_file(kind)
   }
 }

@@ -4,23 +4,12 @@ part of main
 fn read_list(folder: Path) -> Listing {
   seen = look_at(list_file(folder).path) catch e {
     return :refused(:unreadable(match e {
-      NotFile(odd) => "{odd}"
-      io.Error(error) => in_brief(error.reason)
+      Unreadable(why) => why
+      io.Error(error) => :failed(error.reason)
     }))
   }
 
   Listing.of(seen.bytes else return :missing)
-}
-
-// Why the list can't be read. A status line of 80 columns has room for just 18 characters of this.
-fn in_brief(reason: system.FsError) -> Text {
-  match reason {
-    :invalid => "it's a link loop"
-    :changed => "it keeps changing"
-    :too_many => "too much is open"
-    :other => "a system error"
-    else => "{reason}"
-  }
 }
 
 // Reads the list again if that has been asked for.

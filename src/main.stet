@@ -40,11 +40,18 @@ claim never uses Mailing.pdf except [save_mailing]
 claim never uses App.confirm_mailing except [view.mailing_dialog]
 
 // Nothing is saved until the folder is locked, and its design has been read or found missing.
-claim before save(_, _) { claim_folder returned _ and load returned _ }
+claim before save_if_edited_or_lost(_, _) { claim_folder returned _ and load returned _ }
 claim before io.save(_, _, _) { claim_folder returned _ and load returned _ }
 
-// Only `save` can replace design.json, and nothing can replace a copy.
-claim never uses files except [files.read, io.make_folders, io.lock, save, io.save]
+// Only one function can replace design.json, and nothing can replace a copy.
+claim never uses files except [
+  files.read,
+  io.make_folders,
+  io.lock,
+  save_if_edited_or_lost,
+  io.save,
+]
+
 claim never uses io.save except [save_print, save_mailing]
 
 // Whatever is read is first seen to be a file, since reading a named pipe could wait for ever.

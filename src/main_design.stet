@@ -59,8 +59,9 @@ fn holds_design(seen: Snapshot) -> Bool {
   true
 }
 
-// With no unsaved edit, it only writes if design.json is missing or isn't a valid design.
-fn save(folder: Path, edit state: State) {
+// Writes the design if it has an unsaved edit. With none, this is the check on stopping: it only
+// writes if the design has been lost, which is when design.json is missing or isn't valid.
+fn save_if_edited_or_lost(folder: Path, edit state: State) {
   claim never uses files except [
     files.read,
     io.save_new,
@@ -143,7 +144,7 @@ fn autosave(folder: Path, edit state: State) {
   if not (state.has_changes() and ui.every("save", save_delay)) { return }
 
   was_failing = state.saved is none
-  save(folder, edit state) catch e {
+  save_if_edited_or_lost(folder, edit state) catch e {
     kept = state.copies.news().map(names => ", but kept {names}") else ""
     return state.app.say("Not saved{kept}: {e}")
   }
@@ -161,7 +162,9 @@ fn save_at_exit(folder: Path, edit state: State) {
   claim if succeeds { state.saved?.value == state.app.leaflet.design } else { Console.print called }
 
   // Whatever it remembers saving, the file may have gone since.
-  claim if succeeds { state.is_new() or save(folder, _) returned _ }
+  claim if succeeds {
+    state.is_new() or save_if_edited_or_lost(folder, _) returned _
+  }
 
   // Stopping can't be undone, so it never deletes an item or leaves one without its text.
   claim every position, item in (old state).app.leaflet.design.items {
@@ -174,7 +177,7 @@ fn save_at_exit(folder: Path, edit state: State) {
   if not state.is_new() {
     {
       if not io.exists(folder) { io.make_folders(folder) }
-      save(folder, edit state)
+      save_if_edited_or_lost(folder, edit state)
     } catch e {
       Console.print(json.encode(state.app.leaflet.design))
       name_copies(state.copies)

@@ -113,7 +113,7 @@ pub fn flags_for(items: [Item], layout: Layout) -> List<Flag> {
     result.has(Flag { item: position, problem: :near_edge }) == is_near_edge(item, layout)
   }
 
-  inked = items.map(item => inked_area(item, layout))
+  occupied = items.map(item => occupied_area(item, layout))
   var flags = List<Flag>()
   for position, item in items {
     invariant every done in 0..position {
@@ -131,7 +131,10 @@ pub fn flags_for(items: [Item], layout: Layout) -> List<Flag> {
     }
 
     if is_on_coupon(item, items) { flags.push(Flag { item: position, problem: :on_coupon }) }
-    if collides(position, items, inked) { flags.push(Flag { item: position, problem: :collides }) }
+    if collides(position, items, occupied) {
+      flags.push(Flag { item: position, problem: :collides })
+    }
+
     for problem in own_problems(item, layout) { flags.push(Flag { item: position, problem }) }
   }
 
@@ -154,9 +157,9 @@ fn is_on_coupon(item: Item, items: [Item]) -> Bool {
 }
 
 // Only the upper of two items is flagged.
-fn collides(position: Size, items: [Item], inked: [Rect]) -> Bool {
+fn collides(position: Size, items: [Item], occupied: [Rect]) -> Bool {
   for under in 0..position {
-    if items[under].side == items[position].side and inked[under].overlaps(inked[position]) {
+    if items[under].side == items[position].side and occupied[under].overlaps(occupied[position]) {
       return true
     }
   }
@@ -164,17 +167,17 @@ fn collides(position: Size, items: [Item], inked: [Rect]) -> Bool {
   false
 }
 
-// Returns the part of the page that the item's text takes up. An address area has to stay clear
-// even if it's empty, since a label may go there.
-fn inked_area(item: Item, layout: Layout) -> Rect {
+// Returns the part of the page that the item's text takes up, including its blank lines. An address
+// area has to stay clear even if it's empty, since a label may go there.
+fn occupied_area(item: Item, layout: Layout) -> Rect {
   if item.kind is :address {
     return layout.panels.sheet.to_page(item.side).apply(item.area)
   }
 
   lines = typeset(item).lines
-  var inked = lines.first()?.box else return Rect.at(0, 0, 0, 0)
-  for line in lines { inked = inked.around(line.box) }
-  item.to_page(layout).apply(inked)
+  var occupied = lines.first()?.box else return Rect.at(0, 0, 0, 0)
+  for line in lines { occupied = occupied.around(line.box) }
+  item.to_page(layout).apply(occupied)
 }
 
 // Returns the problems that an item would have even if it were the only one.
@@ -216,14 +219,14 @@ spec fn is_in_margin(box: Rect, sheet: Sheet) -> Bool {
 
 // The sheet is printed before it's trimmed.
 fn is_near_edge(item: Item, layout: Layout) -> Bool {
-  claim result == any box in printed_lines(item, layout) { is_in_margin(box, layout.panels.sheet) }
+  claim result == any box in lines_with_ink(item, layout) { is_in_margin(box, layout.panels.sheet) }
 
   printable = layout.panels.sheet.area().inset(blank_margin)
-  printed_lines(item, layout).any(box => not printable.contains(box))
+  lines_with_ink(item, layout).any(box => not printable.contains(box))
 }
 
 // Returns where each line that isn't blank lands on the page.
-fn printed_lines(item: Item, layout: Layout) -> List<Rect> {
+fn lines_with_ink(item: Item, layout: Layout) -> List<Rect> {
   to_page = item.to_page(layout)
   typeset(item).lines.filter(line => line.has_ink()).map(line => to_page.apply(line.box))
 }

@@ -13,6 +13,15 @@ pub fn code_for(char: Char) -> u8? {
   u8(128 + position)
 }
 
+// A character that the font has, with its code.
+pub data Printed { char: Char, code: u8 }
+
+// A character that the font lacks prints as a question mark.
+pub fn printed_as(typed: Char) -> Printed {
+  code = code_for(typed) else return Printed { char: '?', code: '?' }
+  Printed { char: typed, code }
+}
+
 // The widths of the characters from the space to the tilde, in thousandths of the font's size.
 const regular_widths = [
   278, 278, 355, 556, 556, 889, 667, 191, 333, 333, 389, 584, 278, 333, 278, 278,
@@ -79,6 +88,11 @@ test "Western European letters have codes, and others don't" {
   expect code_for('A') == 65 and code_for('é') == 0xe9 and code_for(' ') == 32
   expect code_for('€') == 0x80 and code_for('’') == 0x92 and code_for('Ÿ') == 0x9f
   expect code_for('Ł') is none and code_for('歯') is none and code_for('\t') is none
+}
+
+test "a character that the font lacks prints as a question mark" {
+  expect printed_as('€') == Printed { char: '€', code: 0x80 }
+  expect printed_as('歯') == Printed { char: '?', code: 63 }
 }
 
 // Every code but a space's puts ink on the paper, and only a character with no code is flagged.

@@ -1,6 +1,6 @@
-// Lays out an item's text in the terminal's cells, upright or upside down.
+// Lays out an item's text in the terminal's cells, upright or upside down. It's given only
+// characters that print, each of which is one cell wide.
 import extra/tui
-import ./font
 
 // Each character here looks like the one below it, turned half round.
 const upright = "abcdefghijkmnpqrtuvwyACEFGJLMPTUVWY369.,!?()[]<>'_"
@@ -15,7 +15,7 @@ fn turned(char: Char) -> Char {
 }
 
 pub fn wrapped(text: Str, width: Size) -> List<Text> {
-  tui.wrap([tui.Run { text: as_printed(text) }], width)
+  tui.wrap([tui.Run { text }], width)
     .map(runs => copy runs.map(run => copy run.text).join("").trim_end())
 }
 
@@ -48,22 +48,12 @@ pub fn rows(
   }
 }
 
-// Shows a character that the font lacks as it would print. That also makes each one a cell wide.
-fn as_printed(text: Str) -> Text {
-  var printed = ""
-  for char in text.chars {
-    printed.push_char(if char == '\n' or font.code_for(char) is not none { char } else { '?' })
-  }
-
-  printed
-}
-
 fn shown(grid: [List<Char>]) -> List<Text> { grid.map(row => row.map(char => "{char}").join("")) }
 
 test "text wraps, and ends in an ellipsis if there's more" {
   expect shown(rows("Call us today", 8, 2, false, false)) == ["Call us ", "today   "]
   expect shown(rows("Call us today", 8, 1, false, false)) == ["Call us…"]
-  expect shown(rows("歯", 3, 1, true, false)) == [" ? "]
+  expect shown(rows("?", 3, 1, true, false)) == [" ? "]
 }
 
 test "blank lines give way to words" {

@@ -9,32 +9,37 @@ import ./scene { View }
 import ./typeset { is_space, scaled_down, typeset }
 
 // Only the lines that fit are here, since the others don't print.
-pub type Letters { lines: List<Line> }
+pub type Letters { lines: List<PlacedLine> }
 
 // `y` and each `x` are places on the sheet. The characters are in the order that they're read.
-data Line { y: Int, chars: List<PlacedChar> }
+data PlacedLine { y: Int, chars: List<PlacedChar> }
 
-// A character that the font lacks is a question mark here, as it is in print.
+// `char` is what prints, which may not be what was typed.
 data PlacedChar { char: Char, x: Int }
 
 pub fn Letters.new(item: Item, layout: Layout) -> Letters {
   (to_page, to_sheet) = (item.to_page(layout), layout.panels.sheet.to_page(item.side).inverse())
-  var lines = List<Line>()
+  var lines = List<PlacedLine>()
   for line in typeset(item).lines {
     start = Point { x: line.box.x.start, y: line.box.y.middle() }
     var chars = List<PlacedChar>(), used = 0
     for typed in line.text.chars {
-      char = if font.code_for(typed) is none { Char('?') } else { typed }
+      char = font.printed_as(typed).char
       width = font.printed_width_of(char, item.lettering.is_bold)
       middle = Point { ..start, x: start.x + scaled_down(2 * used + width, item.lettering) / 2 }
       chars.push(PlacedChar { char, x: to_sheet.apply_to_point(to_page.apply_to_point(middle)).x })
       used += width
     }
 
-    lines.push(Line { y: to_sheet.apply_to_point(to_page.apply_to_point(start)).y, chars })
+    lines.push(PlacedLine { y: to_sheet.apply_to_point(to_page.apply_to_point(start)).y, chars })
   }
 
   Letters { lines }
+}
+
+// The item prints nothing but spaces, if anything.
+pub fn Letters.is_blank(self) -> Bool {
+  @lines.all(line => line.chars.all(each => is_space(each.char)))
 }
 
 // Spaces don't count.

@@ -15,6 +15,7 @@ test "each letter lies where a reader of the PDF puts its middle, to a tenth of 
     expect letters.text_in(item.area).char_list().count(char => char is not ' ' | '\u{a0}' | '\n')
       == inks.size
 
+    expect letters.is_blank() == inks.is_empty()
     for ink in inks {
       speck = Rect.at(ink.place.x, ink.place.y, 1, 1)
       expect letters.has_any_in(speck) and letters.text_in(speck) == "{ink.char}"
@@ -24,7 +25,13 @@ test "each letter lies where a reader of the PDF puts its middle, to a tenth of 
 
 test "spaces aren't letters, and nor are lines that don't fit" {
   item = item_at(Rect.at(500, 500, 500, 120), " \u{a0}\n\u{a0}\nThree")
-  expect not Letters(item, Layout(Sheet {}, [])).has_any_in(item.area)
+  letters = Letters(item, Layout(Sheet {}, []))
+  expect letters.is_blank() and not letters.has_any_in(item.area)
+}
+
+test "a character that the font lacks is a question mark" {
+  item = item_at(Rect.at(500, 500, 500, 120), "歯")
+  expect Letters(item, Layout(Sheet {}, [])).text_in(item.area) == "?"
 }
 
 test "there's a window for each panel, and it stops at the cut" {

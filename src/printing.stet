@@ -196,11 +196,10 @@ fn lettering(item: Item, layout: Layout) -> Text {
   commands
 }
 
-// A character that the font lacks has been flagged, and prints as a question mark.
 fn escaped(text: Str) -> Text {
   var written = ""
   for char in text.chars {
-    code = font.code_for(char) else '?'
+    code = font.printed_as(char).code
     if code is '(' | ')' | '\\' or code > '~' {
       written.add("\\{Int(code).to_radix(8, 3)}")
     } else {

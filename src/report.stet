@@ -187,7 +187,7 @@ pub fn walk_through(leaflet: Leaflet) -> List<Text> {
 
 // An item that prints no letters goes by its area, as a panel does.
 fn is_met(item: Item, letters: Letters, layout: Layout, view: View) -> Bool {
-  if not letters.has_any_in(item.area) { return layout.scene(view).shows(item.side, item.area) }
+  if letters.is_blank() { return layout.scene(view).shows(item.side, item.area) }
   windows_on(item, layout, view).any(window => letters.has_any_in(window.area))
 }
 

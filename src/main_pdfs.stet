@@ -20,7 +20,7 @@ fn save_print(folder: Path, edit app: App) {
   }
 
   edge = printing.flip_edge(leaflet.design.sheet)
-  how = if pdf.is_two_sided { "two-sided, flipped on the {edge} edge" } else { "one-sided" }
+  how = if pdf.is_two_sided { "two-sided, flipped on the {edge.name} edge" } else { "one-sided" }
   app.say("Saved print.pdf. Print it at actual size, {how}.")
 }
 
@@ -49,7 +49,7 @@ fn save_mailing(folder: Path, edit app: App) {
   counts =
     "{recipients.size} saved, {request.mailing.list.recipients.size - recipients.size} left out"
   edge = printing.flip_edge(request.mailing.leaflet.design.sheet)
-  how = if pdf.is_two_sided { "Flip it on the {edge} edge" } else { "Print it one-sided" }
+  how = if pdf.is_two_sided { "Flip it on the {edge.name} edge" } else { "Print it one-sided" }
   app.say("Saved mailing.pdf: {counts}. {how}.")
 }
 

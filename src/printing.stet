@@ -10,9 +10,15 @@ import ./typeset { scaled, typeset }
 // Long enough to reach past the margin that an office printer leaves blank.
 const tick_length = 8 * mm
 
+// `duplex` is how a PDF asks for the sheet to be flipped on that edge.
+pub table Edge | duplex: Str {
+  short        | "DuplexFlipShortEdge"
+  long         | "DuplexFlipLongEdge"
+}
+
 // The edge that a printer has to flip the sheet on, so that it turns from left to right.
-pub fn flip_edge(sheet: Sheet) -> Str {
-  if sheet.orientation is :landscape { "short" } else { "long" }
+pub fn flip_edge(sheet: Sheet) -> Edge {
+  if sheet.orientation is :landscape { :short } else { :long }
 }
 
 // A file has two pages for every sheet, or else one for every sheet.
@@ -41,40 +47,7 @@ pub fn pdf_of_sheets(sheets: [List<Item>], layout: Layout) -> Pdf {
   // theirs too, or a page would print on the back of somebody else's.
   is_two_sided = sheets.any(items => not is_blank(:front, items) and not is_blank(:back, items))
   pages = streams(sheets, layout, is_two_sided)
-
-  sheet = layout.panels.sheet
-  duplex = if not is_two_sided {
-    "Simplex"
-  } else if flip_edge(sheet) == "short" {
-    "DuplexFlipShortEdge"
-  } else {
-    "DuplexFlipLongEdge"
-  }
-
-  size = "[0 0 {points(sheet.length(:x))} {points(sheet.length(:y))}]"
-
-  // After the first two objects come the pages, then their contents, and then the fonts.
-  count = pages.size
-  (first_page, first_stream, first_font) = (3, 3 + count, 3 + 2 * count)
-  kids = List.filled_by(count, number => "{first_page + number} 0 R").join(" ")
-  fonts = "<< /Font << /Regular {first_font} 0 R /Bold {first_font + 1} 0 R >> >>"
-
-  var objects: List<Text> = [
-    "<< /Type /Catalog /Pages 2 0 R /ViewerPreferences << /Duplex /{duplex} /PrintScaling /None >> >>",
-    "<< /Type /Pages /Kids [{kids}] /Count {count} >>",
-  ]
-  for number in 0..count {
-    objects.push(
-      "<< /Type /Page /Parent 2 0 R /MediaBox {size} /Resources {fonts} /Contents {first_stream + number} 0 R >>"
-    )
-  }
-
-  objects.append(pages)
-  objects.append([
-    "<< /Type /Font /Subtype /Type1 /BaseFont /Helvetica /Encoding /WinAnsiEncoding >>",
-    "<< /Type /Font /Subtype /Type1 /BaseFont /Helvetica-Bold /Encoding /WinAnsiEncoding >>",
-  ])
-  Pdf { contents: file(objects), is_two_sided }
+  Pdf { contents: file(objects_for(pages, layout.panels.sheet, is_two_sided)), is_two_sided }
 }
 
 spec fn prints_something(item: Item) -> Bool {
@@ -214,6 +187,36 @@ fn points(length: Int) -> Text { (F64(length) * 72.0 / 254.0).to_fixed(2) }
 
 fn stream(contents: Str) -> Text {
   "<< /Length {contents.size} >>\nstream\n{contents}\nendstream"
+}
+
+// Returns the objects of a file with these pages' contents. They refer to each other by their
+// positions, counting from 1.
+fn objects_for(take pages: List<Text>, sheet: Sheet, is_two_sided: Bool) -> List<Text> {
+  duplex = if is_two_sided { flip_edge(sheet).duplex } else { "Simplex" }
+  size = "[0 0 {points(sheet.length(:x))} {points(sheet.length(:y))}]"
+
+  // After the first two objects come the pages, then their contents, and then the fonts.
+  count = pages.size
+  (first_page, first_stream, first_font) = (3, 3 + count, 3 + 2 * count)
+  kids = List.filled_by(count, number => "{first_page + number} 0 R").join(" ")
+  fonts = "<< /Font << /Regular {first_font} 0 R /Bold {first_font + 1} 0 R >> >>"
+
+  var objects: List<Text> = [
+    "<< /Type /Catalog /Pages 2 0 R /ViewerPreferences << /Duplex /{duplex} /PrintScaling /None >> >>",
+    "<< /Type /Pages /Kids [{kids}] /Count {count} >>",
+  ]
+  for number in 0..count {
+    objects.push(
+      "<< /Type /Page /Parent 2 0 R /MediaBox {size} /Resources {fonts} /Contents {first_stream + number} 0 R >>"
+    )
+  }
+
+  objects.append(pages)
+  objects.append([
+    "<< /Type /Font /Subtype /Type1 /BaseFont /Helvetica /Encoding /WinAnsiEncoding >>",
+    "<< /Type /Font /Subtype /Type1 /BaseFont /Helvetica-Bold /Encoding /WinAnsiEncoding >>",
+  ])
+  objects
 }
 
 // Numbers the objects from 1, and adds the table that says where each begins.

@@ -49,7 +49,9 @@ test "text with no braces is never changed" (text: Text) {
 }
 
 // The model never looks for a field. It knows where it put each one.
-test "text that's built from known pieces is filled in as the ticket says" (seed: u64) {
+test "text that's built from known pieces has each field filled in, and each blank one closed up" (
+  seed: u64,
+) {
   var rng = random.new(seed)
   cells = List.filled_by(2, _ => copy pick(edit rng, ["", "", "x y", `{B}`, `{C}`, "}", "p\nq"]))
   recipient = parse("A,B,Id\n\"{cells[0]}\",\"{cells[1]}\",1").recipients[0]

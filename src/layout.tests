@@ -1,5 +1,5 @@
 import random
-import ./samples { AnyFold, french_fold, horizontal, letter_fold, parallel_fold, vertical, z_fold }
+import ./samples { french_fold, horizontal, letter_fold, parallel_fold, vertical, z_fold }
 import ./slivers { Model, drawn_model }
 
 fn Layout.names(self, faces: [Face]) -> Text { faces.map(face => @panels.name(face)).join(" ") }

@@ -6,8 +6,8 @@ import ./sheet { Sheet }
 // Paper that's inside a fold has to stop this far short of the crease, or it buckles.
 pub const clearance = 2 * mm
 
-// The leaf at `area` on the sheet has to lose `excess` from its edge at `edge`, along `axis`.
-pub data Tuck { area: Rect, axis: Axis, edge: Int, excess: Int }
+// A leaf has to lose `excess` from its edge that's at `edge` on the sheet, along `axis`.
+pub data Tuck { axis: Axis, edge: Int, excess: Int }
 
 // An edge of the sheet can be cut. Any other edge is a crease, which has to be moved instead.
 pub fn Tuck.can_be_cut(self, sheet: Sheet) -> Bool { @edge == 0 or @edge == sheet.length(@axis) }
@@ -74,7 +74,7 @@ fn tuck(leaf: Leaf, axis: Axis, hinge: Int) -> Tuck? {
     on_sheet.end
   }
 
-  Tuck { area: leaf.area, axis, edge, excess: clearance - gap }
+  Tuck { axis, edge, excess: clearance - gap }
 }
 
 // The span keeps clear of every tuck at the sheet's edges, and each of its ends is cut no further

@@ -43,7 +43,7 @@ test "both doors of a gate fold are trimmed, but only if it's closed" {
 test "a roll of four has a crease that's in the way, which can't be cut" {
   roll = [vertical(2228, :last, :over), vertical(1486, :last, :over), vertical(744, :first, :over)]
   expect tucks_of(roll) == [(2970, 20), (2228, 20), (2228, 20)]
-  expect not Tuck { area: Sheet {}.area(), axis: :x, edge: 2228, excess: 20 }.can_be_cut(Sheet {})
+  expect not Tuck { axis: :x, edge: 2228, excess: 20 }.can_be_cut(Sheet {})
 }
 
 test "once trimmed, all that lies inside a crease is clear of it" (folds: List<AnyFold>) {

@@ -56,7 +56,7 @@ pub fn draw(edit frame: Frame, app: App) {
   for leaf in app.scene().leaves {
     cells = zoom.cells(leaf.on_table())
     fill(edit frame, cells, " ", ink(leaf.side_up(), black))
-    draw_border(edit frame, cells, "─", "│", ink(leaf.side_up(), gray))
+    draw_border(edit frame, cells, cells, "─", "│", ink(leaf.side_up(), gray))
     shade_coupon_backs(edit frame, zoom, leaf, app)
 
     // A crease shows through a box that crosses it, so that it's plain which side a letter is on.
@@ -86,20 +86,25 @@ fn fill(edit frame: Frame, cells: Rect, mark: Str, style: Style) {
   for row in cells.y.start..cells.y.end { frame.put(cells.x.start, row, line, style) }
 }
 
-fn draw_border(edit frame: Frame, cells: Rect, across: Str, down: Str, style: Style) {
+fn put_within(edit frame: Frame, shown: Rect, cell: Point, mark: Str, style: Style) {
+  if shown.has(cell) { frame.put(cell.x, cell.y, mark, style) }
+}
+
+// Draws as much of the border of `cells` as is within `shown`.
+fn draw_border(edit frame: Frame, cells: Rect, shown: Rect, across: Str, down: Str, style: Style) {
   (left, top, right, bottom) = (cells.x.start, cells.y.start, cells.x.end - 1, cells.y.end - 1)
   for row in [top, bottom] {
-    fill(edit frame, Rect.at(left, row, cells.x.length(), 1), across, style)
+    fill(edit frame, Rect.at(left, row, cells.x.length(), 1).common(shown), across, style)
   }
 
   for column in [left, right] {
-    fill(edit frame, Rect.at(column, top, 1, cells.y.length()), down, style)
+    fill(edit frame, Rect.at(column, top, 1, cells.y.length()).common(shown), down, style)
   }
 
-  frame.put(left, top, "┌", style)
-  frame.put(right, top, "┐", style)
-  frame.put(left, bottom, "└", style)
-  frame.put(right, bottom, "┘", style)
+  put_within(edit frame, shown, Point { x: left, y: top }, "┌", style)
+  put_within(edit frame, shown, Point { x: right, y: top }, "┐", style)
+  put_within(edit frame, shown, Point { x: left, y: bottom }, "└", style)
+  put_within(edit frame, shown, Point { x: right, y: bottom }, "┘", style)
 }
 
 // Returns the cells of the line that crosses `axis` at `at` on the sheet, if it crosses this leaf.
@@ -235,31 +240,32 @@ fn draw_box(edit frame: Frame, zoom: Zoom, leaf: Leaf, app: App, position: Size)
   if interior.is_empty() { return }
 
   item = app.leaflet.items[position]
-  (cells, style) = (item_cells(zoom, leaf, item, interior), item_style(app, position))
+  (box, style) = (item_cells(zoom, leaf, item, interior), item_style(app, position))
 
-  // The box is drawn whole, and then cut to the leaf, since it may run round a fold.
-  var own = Frame.new((cells.x.length(), cells.y.length()))
-  whole = Rect.at(0, 0, own.columns, own.rows)
-  inside = text_cells(item, whole)
-  if inside != whole { draw_border(edit own, whole, "╌", "╎", style) }
+  // The box may run round a fold, and only this much of it is on the leaf.
+  shown = box.common(interior)
+  fill(edit frame, shown, " ", style)
 
-  label = if item.text.is_empty() { "({item.kind.name})" } else { "" }
-  for row, chars in glyphs.rows(
-    label,
-    inside.x.length(),
-    inside.y.length(),
-    item.is_centered,
-    is_upside_down_on(leaf, item, app),
-  ) {
-    own.put(inside.x.start, inside.y.start + row, chars.map(char => "{char}").join(""), style)
+  inside = text_cells(item, box)
+  if inside != box { draw_border(edit frame, box, shown, "╌", "╎", style) }
+  if item.text.is_empty() {
+    draw_label(edit frame, item, inside, shown, is_upside_down_on(leaf, item, app), style)
   }
+}
 
-  shown = cells.common(interior)
-  if shown.is_empty() { return }
-  var window = Frame.new((shown.x.length(), shown.y.length()))
-  for row, runs in own.runs() {
-    window.put_row(cells.x.start - shown.x.start, cells.y.start - shown.y.start + row, runs)
+// The label lies in `cells` as the item's text would, but only what's within `shown` is drawn.
+fn draw_label(
+  edit frame: Frame,
+  item: Item,
+  cells: Rect,
+  shown: Rect,
+  is_upside_down: Bool,
+  style: Style,
+) {
+  for row in glyphs.rows("({item.kind.name})", cells, item.is_centered, is_upside_down) {
+    for column, char in row.text.char_list() {
+      cell = Point { x: row.cells.x.start + column, y: row.cells.y.start }
+      put_within(edit frame, shown, cell, "{char}", style)
+    }
   }
-
-  frame.put_frame(shown.x.start, shown.y.start, window)
 }

@@ -110,8 +110,9 @@ test "each letter is drawn on the panel where it prints and shows, or that panel
 
     met = inks.filter_map(ink => {
       sight = try sights.first_where(each => ink.shows_in(each, paper))
-      grid = glyphs.rows("{ink.char}", 1, 1, false, ink.is_upside_down != sight.is_upside_down)
-      Met { char: grid[0][0], face: layout.panels.face_at(ink.side, ink.place) }
+      is_turned = ink.is_upside_down != sight.is_upside_down
+      char = if is_turned { glyphs.turned(ink.char) } else { ink.char }
+      Met { char, face: layout.panels.face_at(ink.side, ink.place) }
     })
 
     var cut_short = List<Face?>()

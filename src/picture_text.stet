@@ -30,17 +30,9 @@ fn draw_text(edit frame: Frame, zoom: Zoom, app: App) {
       continue
     }
 
-    for row, chars in glyphs.rows(
-      passage.text,
-      cells.x.length(),
-      cells.y.length(),
-      item.is_centered,
-      passage.is_upside_down,
-    ) {
-      line = chars.map(char => "{char}").join("")
-      indent = chars.find_where(char => char != ' ') else continue
-      frame.put(cells.x.start + indent, cells.y.start + row, line.trim(), style)
-      taken.push(Rect.at(cells.x.start + indent, cells.y.start + row, line.trim().char_count(), 1))
+    for row in glyphs.rows(passage.text, cells, item.is_centered, passage.is_upside_down) {
+      frame.put(row.cells.x.start, row.cells.y.start, row.text, style)
+      taken.push(row.cells)
     }
   }
 }

@@ -4,7 +4,7 @@ part picture_text
 import extra/tui { Frame, Style }
 import ./app { App }
 import ./folding { Leaf }
-import ./geometry { Axis, Point, Rect, Span, in_mm }
+import ./geometry { Axis, Point, Rect, Span, in_mm, mm }
 import ./glyphs
 import ./items { Item, Kind }
 import ./letters { Letters, windows_on }
@@ -60,10 +60,11 @@ pub fn draw(edit frame: Frame, app: App) {
     shade_coupon_backs(edit frame, zoom, leaf, app)
 
     // A crease shows through a box that crosses it, so that it's plain which side a letter is on.
-    draw_boxes(edit frame, zoom, leaf, app, cross_creases: true)
+    (across_creases, within_panels) = items_on(leaf, app)
+    for position in across_creases { draw_box(edit frame, zoom, leaf, app, position) }
     draw_lines(edit frame, zoom, leaf, app)
     draw_names(edit frame, zoom, leaf, app)
-    draw_boxes(edit frame, zoom, leaf, app, cross_creases: false)
+    for position in within_panels { draw_box(edit frame, zoom, leaf, app, position) }
   }
 
   if app.mode is :browsing { draw_cursor(edit frame, zoom.cell(app.cursor), app) }
@@ -176,16 +177,30 @@ table tint(kind: Kind) -> u8 {
   :coupon  => 222
 }
 
-fn box_cells(zoom: Zoom, leaf: Leaf, item: Item) -> Rect {
+// Returns the cells of the item's whole area, to scale. They may run off the leaf.
+fn scaled_box(zoom: Zoom, leaf: Leaf, item: Item) -> Rect {
   outer = zoom.cells(leaf.pose.apply(item.area))
   Rect.at(outer.x.start, outer.y.start, max(outer.x.length() - 1, 1), max(outer.y.length() - 1, 1))
 }
 
-// An item that's all on the leaf gets at least one cell inside its border, however small it is.
-// One that only loses its margin to trimming counts as all on the leaf.
-fn item_cells(zoom: Zoom, leaf: Leaf, item: Item, interior: Rect) -> Rect {
-  cells = box_cells(zoom, leaf, item)
-  if leaf.area.inset(-folding.reach).contains(item.area) { cells.fitted(interior) } else { cells }
+// An item that passes the leaf's edge by no more than this counts as all on the leaf, since it may
+// just have lost its margin to trimming.
+const trim_allowance = 10 * mm
+
+// Like `scaled_box`, but an item that's all on the leaf is moved inside the leaf's border, so that
+// it gets at least one cell there, however small it is.
+fn fitted_box(zoom: Zoom, leaf: Leaf, item: Item, interior: Rect) -> Rect {
+  box = scaled_box(zoom, leaf, item)
+  if leaf.area.inset(-trim_allowance).contains(item.area) { box.fitted(interior) } else { box }
+}
+
+// Returns the part of the box that's for text. A coupon has a border, if that leaves room for any.
+fn inside_border(item: Item, box: Rect) -> Rect {
+  if item.kind is :coupon and box.x.length() >= 8 and box.y.length() >= 4 {
+    box.inset(1)
+  } else {
+    box
+  }
 }
 
 // Shows where not to put anything essential.
@@ -195,7 +210,7 @@ fn shade_coupon_backs(edit frame: Frame, zoom: Zoom, leaf: Leaf, app: App) {
 
   for item in app.leaflet.design.items {
     if item.kind is :coupon and item.side != leaf.side_up() and item.area.overlaps(leaf.area) {
-      cells = item_cells(zoom, leaf, item, interior).common(interior)
+      cells = fitted_box(zoom, leaf, item, interior).common(interior)
       fill(edit frame, cells, "░", ink(leaf.side_up(), tint(:coupon)))
     }
   }
@@ -216,22 +231,20 @@ fn is_upside_down_on(leaf: Leaf, item: Item, app: App) -> Bool {
   item.prints_upside_down(app.leaflet.layout) != leaf.is_upside_down()
 }
 
-// A coupon has a border, if that leaves room for its text.
-fn text_cells(item: Item, box: Rect) -> Rect {
-  if item.kind is :coupon and box.x.length() >= 8 and box.y.length() >= 4 {
-    box.inset(1)
-  } else {
-    box
-  }
-}
-
-fn draw_boxes(edit frame: Frame, zoom: Zoom, leaf: Leaf, app: App, cross_creases: Bool) {
+// Returns the positions of the items on the side of the leaf that's up: those that cross a crease,
+// and those that don't.
+fn items_on(leaf: Leaf, app: App) -> (List<Size>, List<Size>) {
+  var across_creases = List<Size>(), within_panels = List<Size>()
   for position, item in app.leaflet.design.items {
     if item.side != leaf.side_up() or not item.area.overlaps(leaf.area) { continue }
-    if (app.leaflet.layout.panels.areas_under(item.area).size > 1) == cross_creases {
-      draw_box(edit frame, zoom, leaf, app, position)
+    if app.leaflet.layout.panels.areas_under(item.area).size > 1 {
+      across_creases.push(position)
+    } else {
+      within_panels.push(position)
     }
   }
+
+  (across_creases, within_panels)
 }
 
 // Draws the item's area without its text. One that has no text is labeled with its kind.
@@ -240,13 +253,13 @@ fn draw_box(edit frame: Frame, zoom: Zoom, leaf: Leaf, app: App, position: Size)
   if interior.is_empty() { return }
 
   item = app.leaflet.items[position]
-  (box, style) = (item_cells(zoom, leaf, item, interior), item_style(app, position))
+  (box, style) = (fitted_box(zoom, leaf, item, interior), item_style(app, position))
 
   // The box may run round a fold, and only this much of it is on the leaf.
   shown = box.common(interior)
   fill(edit frame, shown, " ", style)
 
-  inside = text_cells(item, box)
+  inside = inside_border(item, box)
   if inside != box { draw_border(edit frame, box, shown, "╌", "╎", style) }
   if item.text.is_empty() {
     draw_label(edit frame, item, inside, shown, is_upside_down_on(leaf, item, app), style)

@@ -52,7 +52,7 @@ fn passages(zoom: Zoom, app: App) -> List<Passage> {
         text: letters.text_in(window.area),
         is_upside_down: is_upside_down_on(window, item, app),
         room,
-        box: text_cells(item, box_cells(zoom, window, item)),
+        box: inside_border(item, scaled_box(zoom, window, item)),
         is_part: not window.area.contains(item.area.common(layout.paper)),
         middle: zoom.cell(window.pose.apply(window.area.common(item.area)).middle()),
       })
@@ -62,16 +62,25 @@ fn passages(zoom: Zoom, app: App) -> List<Passage> {
   found
 }
 
-// Returns the cells that it would take if it had the room to itself. A whole item keeps to the size
-// of its box. A part grows to hold its letters, since its share of the box may be less than a cell.
+// Returns the cells that it would take if it had the room to itself.
 fn Passage.wanted_cells(self) -> Rect {
-  share = if @is_part { @box.common(@room) } else { @box.fitted(@room) }
-  longest = if @is_part { @text.lines().map(line => line.char_count()).max() else 0 } else { 0 }
-  x = @starting_in(share.x, max(share.x.length(), longest)).fitted(@room.x)
+  if @is_part { @cells_as_part() } else { @cells_as_whole() }
+}
 
-  needed = glyphs.wrapped(@text, x.length()).size
-  y = @starting_in(share.y, if @is_part { needed } else { min(needed, share.y.length()) })
-  Rect { x, y: y.fitted(@room.y) }
+// A whole item keeps to the size of its box, and takes only the rows that it needs.
+fn Passage.cells_as_whole(self) -> Rect {
+  box = @box.fitted(@room)
+  needed = glyphs.wrapped(@text, box.x.length()).size
+  box.with_span(:y, @starting_in(box.y, min(needed, box.y.length())))
+}
+
+// A part grows to hold its letters, since its share of the box may be less than a cell.
+fn Passage.cells_as_part(self) -> Rect {
+  share = @box.common(@room)
+  longest = @text.lines().map(line => line.char_count()).max() else 0
+  x = @starting_in(share.x, max(share.x.length(), longest)).fitted(@room.x)
+  y = @starting_in(share.y, glyphs.wrapped(@text, x.length()).size).fitted(@room.y)
+  Rect { x, y }
 }
 
 // Upside-down text starts at the bottom right.

@@ -257,10 +257,15 @@ fn draw_box(edit frame: Frame, zoom: Zoom, leaf: Leaf, app: App, position: Size)
 
   // The box may run round a fold, and only this much of it is on the leaf.
   shown = box.common(interior)
-  fill(edit frame, shown, " ", style)
-
   inside = inside_border(item, box)
-  if inside != box { draw_border(edit frame, box, shown, "╌", "╎", style) }
+  if inside == box {
+    // With no border, it has the terminal's own background, and only its words have the tint.
+    fill(edit frame, shown, " ", Style {})
+  } else {
+    fill(edit frame, shown, " ", style)
+    draw_border(edit frame, box, shown, "╌", "╎", style)
+  }
+
   if item.text.is_empty() {
     draw_label(edit frame, item, inside, shown, is_upside_down_on(leaf, item, app), style)
   }
@@ -276,6 +281,8 @@ fn draw_label(
   style: Style,
 ) {
   for row in glyphs.rows("({item.kind.name})", cells, item.is_centered, is_upside_down) {
+    up_to_its_end = row.cells.with_span(:x, Span { start: cells.x.start, end: row.cells.x.end })
+    fill(edit frame, up_to_its_end.common(shown), " ", style)
     for column, char in row.text.char_list() {
       cell = Point { x: row.cells.x.start + column, y: row.cells.y.start }
       put_within(edit frame, shown, cell, "{char}", style)

@@ -602,6 +602,20 @@ test "an empty coupon is labeled inside a dashed border" {
   expect lines[row + 2].starts_with("│└╌╌") and lines[row + 2].contains("╌╌┘│")
 }
 
+// Returns the text of each run of cells that has this background, in the row that has the label.
+fn label_row_in(keys: Str, label: Str, background: tui.Color) -> List<Text> {
+  frame = frame_after(keys)
+  row = frame.text().lines().find_where(line => line.contains(label)) else panic("there's no label")
+  frame.runs()[row].filter(run => run.style.background == background).map(run => copy run.text)
+}
+
+test "a box with no border is only tinted as far as its label's end, but a coupon is all tinted" {
+  expect label_row_in("a\r", "(address)", :numbered(153)) == ["(address)"]
+  expect label_row_in("a\rj", "(address)", :numbered(153)) == ["  (address)"]
+  expect label_row_in("a\r", "(address)", :usual)[0] == "    "
+  expect label_row_in("c\r", "(coupon)", :numbered(222)) == ["╎{"(coupon)".pad_end(43)}╎"]
+}
+
 test "a letter on the strip that's trimmed off isn't drawn, even on the flat sheet" {
   keys = "{letter_fold}{right.repeat(20)} till\rm{left}{left}\r"
   frame = frame_after(keys, (160, 48))

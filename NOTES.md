@@ -28,8 +28,8 @@
   snaps to a half, a third or a quarter that's within 5 mm.
 - A line's place is measured from the left or top of the flat front. Its direction, such as "left
   over", is as it's seen from the front when that fold is made.
-- The reader turns the leaflet over from left to right, like a page. So text prints upright or upside
-  down, and never at a right angle.
+- The reader turns the leaflet over from left to right, like a page. So text prints upright or
+  upside down, and never at a right angle.
 - Paper that passes a fold by 10 mm or less stays flat. It sticks out, or needs trimming if it's
   inside the fold.
 - A fold within 10 mm of an edge or another crease, or across a strip that reaches no more than
@@ -68,8 +68,8 @@
   either side, is torn off. Pieces that meet only at a corner are separate, and creases separate
   nothing. If no paper remains, there's no flag.
 - An item gets one flag, however many of its lines are near the edge. A line is measured by its own
-  width, with any spaces before it, and its full line height. Blank lines, the empty part of an item,
-  coupon borders and the marks for creases and cuts don't count.
+  width, with any spaces before it, and its full line height. Blank lines, the empty part of an
+  item, coupon borders and the marks for creases and cuts don't count.
 - Flags move nothing, and change nothing in a print. `y` doesn't wait for a long dialog to be
   scrolled. The mailing's dialog counts the flags in its title, and puts long lists of rows last.
 - Lines that don't fit don't keep a side from being blank. Nor do ordinary and no-break spaces, but
@@ -82,11 +82,11 @@
   they're blank. Row 1 is the file's first line, even if that's empty.
 - A row with text only in unnamed columns isn't a recipient. The same address in two rows gets two
   sheets.
-- In a list and its fields, trimming and "blank" cover every kind of space, such as a no-break one. A
-  line break in a column's name counts as a space.
+- In a list and its fields, trimming and "blank" cover every kind of space, such as a no-break one.
+  A line break in a column's name counts as a space.
 - A field's name has to match but for case, so `{ Name }` and `{}` are fields that the list lacks.
-  So are braces around a field: `{{Name}}` prints the name in braces, and is flagged. A brace with no
-  partner on its line is ordinary text.
+  So are braces around a field: `{{Name}}` prints the name in braces, and is flagged. A brace with
+  no partner on its line is ordinary text.
 - The sidebar, the status line, the report and the dialog for `p` name an item by its text as it's
   filled in. Undo and redo keep the recipient who's showing.
 - In a mailing, a split and a fold's problems are flags for everyone.
@@ -98,12 +98,14 @@
 - If design.json isn't a file or can't be read, the program stops at the start with status 1 and the
   reason. If it can't be read or copied during a save, or read on stopping, the save has failed.
 - No copy is made of a deleted design.json, or of what the program last read or wrote, even if that
-  save was reported as failed. An earlier version of its own that comes back is copied like any other.
+  save was reported as failed. An earlier version of its own that comes back is copied like any
+  other.
 - With no unsaved edit, design.json is only looked at when the program stops. If the whole folder
-  has gone by then, it's made again. An edit that's undone still counts as editing a new folder. With
-  no edit, a new folder is left as it is, even if something else has put an invalid design.json there.
+  has gone by then, it's made again. An edit that's undone still counts as editing a new folder.
+  With no edit, a new folder is left as it is, even if something else has put an invalid design.json
+  there.
 - Two of the leaflet's files are the same if they're hard links, or if symbolic links lead them to
-  one place, even if there's no file there yet. Any design.other-N.json counts as a kept copy. A save
-  goes through a link to any other file in the folder.
+  one place, even if there's no file there yet. Any design.other-N.json counts as a kept copy. A
+  save goes through a link to any other file in the folder.
 - If the disk fails just after mailing.pdf has been replaced, the new mailing is there, whole. The
   status line says so, and asks for it to be saved again, since a power cut might undo it.

@@ -2,7 +2,7 @@
 import sim
 import tasks
 import server/scenarios { HostProcess, main_host, read_file, write_file }
-import ./keystrokes { down, escape, left, letter_fold, mailer_keys, right, up }
+import ./keystrokes { down, escape, flagged_mailer_keys, left, letter_fold, mailer_keys, right, up }
 import ./pdf_reader { duplex_of, pages_of, texts_of }
 import ./samples { households }
 import ./screens { mailing_dialog_text, sidebar_lines, status_line }
@@ -10,6 +10,31 @@ import ./screens { mailing_dialog_text, sidebar_lines, status_line }
 const one_sided = "Saved print.pdf. Print it at actual size, one-sided."
 
 const two_sided = "Saved print.pdf. Print it at actual size, two-sided, flipped on the short edge."
+
+test "README.md's first mailer and its mailing run as shown" with scenarios {
+  scenarios.run(main, autostart: false, () => {
+    editor = open_editor()
+    press(editor, flagged_mailer_keys("Jo Smith\nHigh St"), "Flagged (1)")
+    press(editor, "m{up.repeat(4)}\ri", "What the reader meets")
+    press(editor, "\rp", two_sided)
+    expect texts_of(saved_print()) == ["10% off", "Smile Dental/Jo Smith/High St/Call 555 0100"]
+
+    write_file(list_path, `
+      Title,Name,Flat,Street,Town
+      Ms,Ann Lee,,12 High Street,Leeds
+      ,Bob Roe,"Flat 2, rear",3 Mill Lane,York
+      `)
+    press(editor, "L", "The list has 2 recipients.")
+    press(editor, "\t\txa\{Title} \{Name}\n\{Flat}\n\{Street}\n\{Town}\r>", "Bob Roe")
+    press(editor, "<P", "Saved mailing.pdf: 2 saved, 0 left out. Flip it on the short edge.")
+    expect mailing_texts() == [
+      "10% off",
+      "Smile Dental/Call 555 0100/Ms Ann Lee/12 High Street/Leeds",
+      "10% off",
+      "Smile Dental/Call 555 0100/Bob Roe/Flat 2, rear/3 Mill Lane/York",
+    ]
+  })
+}
 
 // The print.
 
